@@ -1,0 +1,41 @@
+// Handles one connection: it reads each line, carries out its command, and sends the reply.
+import net
+import shared_state
+import tasks
+import server/listener
+import ./protocol { Command }
+import ./replies
+import ./state { Shared }
+
+const max_line_size = 256
+
+pub const options: listener.Options = listener.Options {
+  files_per_connection: 0,
+  shutdown_timeout: 4s,
+  limits: tasks.Limits { cpu: :per_slice(10s), memory: 16 << 20 },
+}
+
+pub fn handle_connection(edit connection: listener.Connection) {
+  loop {
+    connection.mark_idle()  // A shutdown doesn't wait for a connection that is between requests.
+    line = connection.read_line(max_line_size)
+
+    // A bad line closes the connection, since the client may be speaking some other protocol.
+    command = protocol.parse(line) else return connection.send("ERR bad_command\n")
+    connection.send("{run_command(command)}\n")
+  }
+}
+
+fn run_command(command: Command) -> Text {
+  match command {
+    :tanks => shared_state.read(Shared, state => replies.tank_list(state.tanks))
+  }
+}
+
+pub fn send_goodbye(socket: net.Conn, reason: listener.EndReason) {
+  match reason {
+    :full => _ = Net.write(socket, "ERR busy\n")
+    :too_long => _ = Net.write(socket, "ERR bad_command\n")
+    :draining | :idle | :stopped(_) | :closed | :aborted => {}
+  }
+}

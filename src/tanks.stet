@@ -1,0 +1,13 @@
+// The four tanks, and the plumbing between them.
+import ./tank { Tank }
+
+pub type Tanks {
+  pub readonly prewash: Tank = Tank(:prewash),
+  pub readonly wash: Tank = Tank(:wash),
+  pub readonly power_rinse: Tank = Tank(:power_rinse),
+  pub readonly final_rinse: Tank = Tank(:final_rinse),
+}
+
+pub fn Tanks.new() -> Tanks { Tanks {} }
+
+pub fn Tanks.all(self) -> [Tank; 4] { [@prewash, @wash, @power_rinse, @final_rinse] }
