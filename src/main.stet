@@ -1,4 +1,4 @@
-// dishwasher --listen HOST:PORT
+// dishwasher --listen HOST:PORT [--speed N]
 //
 // A simulated tunnel dishwasher, with a line-based protocol that README.md describes.
 
@@ -8,14 +8,16 @@ import tasks
 import server/listener
 import ./state { Shared }
 import ./talk
+import ./ticker
 
 data Options is cli.Cli {
-  listen: net.Address,  // where clients connect
+  listen: net.Address,      // where clients connect
+  speed: ticker.Speed = 1,  // simulated seconds for each real one, up to 1000
 }
 
 // The exit code is 2 for a bad option, and 1 for any other failure.
 fn main() {
-  Options { listen: address } = cli.read<Options>("dishwasher")
+  Options { listen: address, speed } = cli.read<Options>("dishwasher")
   with Shared = state.new() {
     has_listened = listener.serve(
       address.host,
@@ -24,6 +26,7 @@ fn main() {
       port => Console.line("listening on {address.line_with_port(port)}"),
       connection => talk.handle_connection(edit connection),
       talk.send_goodbye,
+      background: () => ticker.run(speed),
     )
     if not has_listened { tasks.quit(1) }
   }

@@ -1,7 +1,10 @@
 // The text of each reply, without its last newline.
+import ./machine { Machine }
 import ./tank { Tank }
 import ./tanks { Tanks }
 import ./water { Amount, degree }
+
+pub fn status(machine: Machine) -> Text { "OK now={machine.now}" }
 
 pub fn tank_list(tanks: Tanks) -> Text {
   lines = tanks.all().map(tank => tank_line(tank))
@@ -12,6 +15,7 @@ fn tank_line(tank: Tank) -> Text {
   water = tank.water
   "tank={tank.zone.name} water_ml={water.ml} temp_c={celsius(water.temperature())}"
     + " soil_ppm={number(water.soil_ppm())} detergent_ppm={number(water.detergent_ppm())}"
+    + " heater={if tank.is_heating { "on" } else { "off" }}"
 }
 
 fn number(reading: Amount?) -> Text { "{reading else return "none"}" }

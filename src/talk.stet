@@ -28,7 +28,8 @@ pub fn handle_connection(edit connection: listener.Connection) {
 
 fn run_command(command: Command) -> Text {
   match command {
-    :tanks => shared_state.read(Shared, state => replies.tank_list(state.tanks))
+    :tanks => shared_state.read(Shared, state => replies.tank_list(state.machine.tanks))
+    :status => shared_state.read(Shared, state => replies.status(state.machine))
   }
 }
 

@@ -1,17 +1,82 @@
-// One tank of water.
+// One tank, with its heater and its valves. Only this module can change a tank's water, so no other
+// code can get around the heater's cutoff.
+import ./meters { Meters }
 import ./water { Amount, Water, degree }
 
-// The tunnel's zones, in the order that a rack meets them. Each has a tank of its own.
-pub table Zone | full_ml: Amount | setpoint: Amount {
-  prewash      | 40_000          | 40 * degree
-  wash         | 60_000          | 66 * degree
-  power_rinse  | 40_000          | 74 * degree
-  final_rinse  | 20_000          | 86 * degree
+// The tunnel's zones, in the order that a rack meets them. Each has a tank of its own. A heater is
+// covered at `low_ml`, and its thermostat aims for `setpoint`.
+pub table Zone | full_ml: Amount | low_ml: Amount | heater_watts: Amount | setpoint: Amount {
+  prewash      | 40_000          | 20_000         | 3_000                | 40 * degree
+  wash         | 60_000          | 30_000         | 9_000                | 66 * degree
+  power_rinse  | 40_000          | 20_000         | 6_000                | 74 * degree
+  final_rinse  | 20_000          | 10_000         | 15_000               | 86 * degree
 }
 
-pub type Tank { pub readonly zone: Zone, pub readonly water: Water }
+const supply_temperature = 50 * degree
+const room_temperature = 20 * degree
+const fill_ml_per_second = 500
+const millicalories_per_joule = 239
+
+// Each second, a tank loses this fraction of the heat that it has above room temperature.
+const cooling_divisor = 10_000
+
+pub type Tank {
+  pub readonly zone: Zone,
+  pub readonly water: Water,
+  pub readonly is_heating: Bool = false,
+}
+  // A heater is never on in a tank whose water is too low.
+  claim if @is_heating { @water.ml >= @zone.low_ml }
 
 // A tank starts full and hot, as it would be when a banquet is about to end.
 pub fn Tank.new(zone: Zone) -> Tank {
   Tank { zone, water: water.fresh(zone.full_ml, zone.setpoint) }
+}
+
+pub fn Tank.is_low(self) -> Bool { @water.ml < @zone.low_ml }
+
+// Takes out up to `ml`. Like a float switch, this cuts the heater as soon as the water is too low.
+pub fn Tank.draw(edit self, ml: Amount) -> Water {
+  drawn = @water.draw(ml)
+  if @water.ml < @zone.low_ml { @is_heating = false }
+  drawn
+}
+
+// Runs the tank for one second.
+pub fn Tank.tick(edit self, edit meters: Meters) {
+  @top_up(edit meters)
+  @cool(edit meters)
+  @heat(edit meters)
+}
+
+fn Tank.top_up(edit self, edit meters: Meters) {
+  missing_ml = max(@zone.full_ml - @water.ml, 0)
+  supplied = water.fresh(min(missing_ml, fill_ml_per_second), supply_temperature)
+  @water.add(supplied)
+  meters.came_in.add(supplied)
+}
+
+fn Tank.cool(edit self, edit meters: Meters) {
+  lost = max(@water.heat - @water.ml * room_temperature, 0) / cooling_divisor
+  @water.heat -= lost
+  meters.went_out.heat += lost
+}
+
+// The heater runs for as much of the second as it takes to reach the setpoint.
+fn Tank.heat(edit self, edit meters: Meters) {
+  // Low water gets no heat, whatever the heater's light says.
+  claim if old @water.ml < old @zone.low_ml { @water == old @water and meters == old meters }
+
+  // Cold water that is deep enough does get heated.
+  claim if not (old self).is_low() and old @water.heat < @water.ml * @zone.setpoint {
+    @is_heating and @water.heat > old @water.heat
+  }
+
+  wanted = @water.ml * @zone.setpoint - @water.heat
+  @is_heating = wanted > 0 and not @is_low()
+  if not @is_heating { return }
+
+  added = min(wanted, @zone.heater_watts * millicalories_per_joule)
+  @water.heat += added
+  meters.came_in.heat += added
 }

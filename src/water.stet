@@ -15,6 +15,31 @@ pub data Water {
 
 pub fn fresh(ml: Amount, temperature: Amount) -> Water { Water { ml, heat: ml * temperature } }
 
+pub fn Water.add(edit self, other: Water) {
+  @ml += other.ml
+  @heat += other.heat
+  @soil += other.soil
+  @detergent += other.detergent
+}
+
+// Takes out `ml`, or all the water if there's less, with its share of all that the water carries.
+pub fn Water.draw(edit self, ml: Amount) -> Water {
+  if ml >= @ml { return replace(edit self, Water {}) }
+
+  drawn = Water {
+    ml,
+    heat: @heat * ml / @ml,
+    soil: @soil * ml / @ml,
+    detergent: @detergent * ml / @ml,
+  }
+
+  @ml -= drawn.ml
+  @heat -= drawn.heat
+  @soil -= drawn.soil
+  @detergent -= drawn.detergent
+  drawn
+}
+
 // Each reading is none if there's no water to measure.
 pub fn Water.temperature(self) -> Amount? {
   if @ml == 0 { none } else { @heat / @ml }
@@ -30,3 +55,10 @@ fn Water.ppm(self, mg: Amount) -> Amount? {
 expect fresh(500, 60 * degree).temperature() == 60_000
 expect Water { ml: 2000, soil: 300 }.soil_ppm() == 150
 expect Water {}.temperature() is none
+
+test "drawn water takes its share, and what doesn't divide evenly stays behind" {
+  var water = Water { ml: 30, heat: 900, soil: 10, detergent: 2 }
+  expect water.draw(10) == Water { ml: 10, heat: 300, soil: 3, detergent: 0 }
+  expect water.draw(99) == Water { ml: 20, heat: 600, soil: 7, detergent: 2 }
+  expect water == Water {}
+}
