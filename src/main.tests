@@ -1,4 +1,5 @@
 // These tests run the real main on a simulated network and clock.
+import tasks
 import server/scenarios { checkpoint, send_sigterm, wait, write_bytes }
 
 // A real second is a minute for the machine, so each `ask` takes it about six seconds.
@@ -35,6 +36,36 @@ test "idle tanks stay full and hot" with scenarios {
       "tank=power_rinse water_ml=40000 temp_c=74.0 soil_ppm=0 detergent_ppm=0 heater=on",
       "tank=final_rinse water_ml=20000 temp_c=86.0 soil_ppm=0 detergent_ppm=0 heater=on",
     ]
+  })
+}
+
+test "a rack waits its turn, rides the belt and comes out with a record" with scenarios {
+  with_server(() => {
+    expect ask("RACK b") == "ERR unknown_rack"
+    expect ask("FEED a 18 60 15\nFEED b 18 60 15") == "OK ahead=0\nOK ahead=1"
+    expect ask("RACK a").starts_with("OK state=on_belt zone=prewash position_mm=")
+    expect ask("RACK b") == "OK state=waiting ahead=1"
+
+    wait(5s)
+    (first, second) = (ask("RACK a"), ask("RACK b"))
+    expect first.starts_with("OK state=finished ")
+    expect number(first, "left_at") - number(first, "entered_at") == 94
+    expect number(second, "entered_at") - number(first, "entered_at") == 20
+    expect ask("FEED a 1 1 1") == "ERR name_taken"
+  })
+}
+
+test "clients that feed at once each get their own place in the pile" with scenarios {
+  with_server(() => {
+    replies = simulate(only: [], () => tasks.map_index(3, i => ask("FEED r{i} 18 60 15", "c{i}")))
+    expect replies.sorted() == ["OK ahead=0", "OK ahead=1", "OK ahead=2"]
+  })
+}
+
+test "a rack that several clients feed at once is only taken once" with scenarios {
+  with_server(() => {
+    replies = simulate(only: [], () => tasks.map_index(3, i => ask("FEED a 18 60 15", "c{i}")))
+    expect replies.sorted() == ["ERR name_taken", "ERR name_taken", "OK ahead=0"]
   })
 }
 

@@ -1,10 +1,18 @@
 // Parses a line into a command. README.md describes the protocol.
+import ./rack { Celsius, Load, Name, Plates, SoilGrams }
 
-pub type Command = tanks | status
+pub type Command = feed(Load) | rack(Name) | tanks | status
 
-// Returns none if the line isn't a command.
+// Returns none if the line isn't a command, or has a value that's out of range.
 pub fn parse(line: [u8]) -> Command? {
   match (try line.utf8()).words().list() {
+    ["FEED", name, plates, soil_grams, celsius] => :feed(Load {
+      name: try Name.of(name),
+      plates: try Plates.of(try plates.parse_digits(10)),
+      soil_grams: try SoilGrams.of(try soil_grams.parse_digits(10)),
+      celsius: try Celsius.of(try celsius.parse_digits(10)),
+    })
+    ["RACK", name] => :rack(try Name.of(name))
     ["TANKS"] => :tanks
     ["STATUS"] => :status
     else => none

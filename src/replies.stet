@@ -1,10 +1,26 @@
 // The text of each reply, without its last newline.
 import ./machine { Machine }
+import ./record { Record }
+import ./state { Whereabouts }
 import ./tank { Tank }
 import ./tanks { Tanks }
 import ./water { Amount, degree }
 
-pub fn status(machine: Machine) -> Text { "OK now={machine.now}" }
+pub fn status(machine: Machine) -> Text {
+  "OK now={machine.now} pile={machine.conveyor.pile_size()} on_belt={machine.conveyor.slots.size}"
+}
+
+pub fn whereabouts(place: Whereabouts) -> Text {
+  match place {
+    :waiting(racks_ahead) => "OK state=waiting ahead={racks_ahead}"
+    :on_belt(slot) => "OK state=on_belt zone={slot.zone().name} position_mm={slot.position_mm}"
+    :finished(record) => "OK state=finished {record_fields(record)}"
+  }
+}
+
+fn record_fields(record: Record) -> Text {
+  "fed_at={record.rack.fed_at} entered_at={record.entered_at} left_at={record.left_at}"
+}
 
 pub fn tank_list(tanks: Tanks) -> Text {
   lines = tanks.all().map(tank => tank_line(tank))

@@ -28,6 +28,17 @@ pub fn handle_connection(edit connection: listener.Connection) {
 
 fn run_command(command: Command) -> Text {
   match command {
+    :feed(load) => {
+      racks_ahead = shared_state.change(Shared, (state, _) => state.feed(load)) catch refusal {
+        return "ERR {refusal.name}"
+      }
+
+      "OK ahead={racks_ahead}"
+    }
+    :rack(name) => {
+      place = shared_state.read(Shared, state => state.locate(name)) else return "ERR unknown_rack"
+      replies.whereabouts(place)
+    }
     :tanks => shared_state.read(Shared, state => replies.tank_list(state.machine.tanks))
     :status => shared_state.read(Shared, state => replies.status(state.machine))
   }

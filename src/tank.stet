@@ -3,13 +3,14 @@
 import ./meters { Meters }
 import ./water { Amount, Water, degree }
 
-// The tunnel's zones, in the order that a rack meets them. Each has a tank of its own. A heater is
-// covered at `low_ml`, and its thermostat aims for `setpoint`.
-pub table Zone | full_ml: Amount | low_ml: Amount | heater_watts: Amount | setpoint: Amount {
-  prewash      | 40_000          | 20_000         | 3_000                | 40 * degree
-  wash         | 60_000          | 30_000         | 9_000                | 66 * degree
-  power_rinse  | 40_000          | 20_000         | 6_000                | 74 * degree
-  final_rinse  | 20_000          | 10_000         | 15_000               | 86 * degree
+// The tunnel's zones, in the order that a rack meets them. Each ends `end_mm` from the entrance,
+// and has a tank of its own. A heater is covered at `low_ml`, and its thermostat aims for
+// `setpoint`.
+pub table Zone | end_mm: Int | full_ml: Amount | low_ml: Amount | watts: Amount | setpoint: Amount {
+  prewash      | 600         | 40_000          | 20_000         | 3_000         | 40 * degree
+  wash         | 1600        | 60_000          | 30_000         | 9_000         | 66 * degree
+  power_rinse  | 2100        | 40_000          | 20_000         | 6_000         | 74 * degree
+  final_rinse  | 2350        | 20_000          | 10_000         | 15_000        | 86 * degree
 }
 
 const supply_temperature = 50 * degree
@@ -76,7 +77,7 @@ fn Tank.heat(edit self, edit meters: Meters) {
   @is_heating = wanted > 0 and not @is_low()
   if not @is_heating { return }
 
-  added = min(wanted, @zone.heater_watts * millicalories_per_joule)
+  added = min(wanted, @zone.watts * millicalories_per_joule)
   @water.heat += added
   meters.came_in.heat += added
 }

@@ -1,0 +1,54 @@
+// Keeps track of every rack that hasn't come out yet, whether it's in the pile or on the belt.
+import ./rack { Name, Rack }
+import ./record { Record }
+import ./tank { Zone }
+
+const rack_length_mm = 500
+pub const tunnel_length_mm = Zone.final_rinse.end_mm
+
+// At this speed, a rack spends 40 seconds in the wash and 10 in the final rinse.
+pub const top_speed = 25
+
+// In mm a second.
+pub type BeltSpeed = Int where 0 <= it <= top_speed
+
+// A rack's place on the belt. Its position is how far its middle is from the entrance.
+pub data Slot { position_mm: Int, entered_at: Int }
+
+// All racks are in one list, in the order they were fed, so none is ever handed from the pile to
+// the belt. `slots[i]` is where `racks[i]` is, and the racks that have no slot are the pile.
+pub type Conveyor { pub readonly racks: List<Rack> = [], pub readonly slots: List<Slot> = [] }
+  claim @slots.size <= @racks.size
+  // No rack overlaps the one ahead of it.
+  claim every i in 1..@slots.size {
+    @slots[i - 1].position_mm - @slots[i].position_mm >= rack_length_mm
+  }
+
+pub fn Conveyor.new() -> Conveyor { Conveyor {} }
+
+pub fn Conveyor.pile_size(self) -> Int { @racks.size - @slots.size }
+
+pub fn Conveyor.find(self, name: Name) -> Size? {
+  @racks.find_where(rack => rack.load.name == name)
+}
+
+pub fn Conveyor.feed(edit self, take rack: Rack) { @racks.push(rack) }
+
+// Puts the pile's first rack on the belt, if there's room for it.
+pub fn Conveyor.admit(edit self, now: Int) {
+  if @pile_size() == 0 { return }
+  if @slots.last() is some(last) and last.position_mm < rack_length_mm { return }
+  @slots.push(Slot { position_mm: 0, entered_at: now })
+}
+
+// Moves the belt for one second, and returns the record of the rack that came out, if one did.
+pub fn Conveyor.advance(edit self, speed: BeltSpeed, now: Int) -> Record? {
+  for edit slot in @slots { slot.position_mm += speed }
+
+  if (try @slots.first()).position_mm < tunnel_length_mm { return none }
+  Record(@racks.remove(0), @slots.remove(0).entered_at, now)
+}
+
+pub fn Slot.zone(self) -> Zone {
+  Zone.all.first_where(zone => @position_mm < zone.end_mm) else panic("the rack is in the tunnel")
+}
