@@ -2,6 +2,8 @@
 import ./rack { Name, Rack }
 import ./record { Record }
 import ./tank { Zone }
+import ./tanks { Tanks }
+import ./water { Quantity }
 
 const rack_length_mm = 500
 pub const tunnel_length_mm = Zone.final_rinse.end_mm
@@ -32,6 +34,10 @@ pub fn Conveyor.find(self, name: Name) -> Size? {
   @racks.find_where(rack => rack.load.name == name)
 }
 
+pub spec fn Conveyor.amount(self, quantity: Quantity) -> Int {
+  @racks.sum(rack => rack.amount(quantity))
+}
+
 pub fn Conveyor.feed(edit self, take rack: Rack) { @racks.push(rack) }
 
 // Puts the pile's first rack on the belt, if there's room for it.
@@ -41,8 +47,33 @@ pub fn Conveyor.admit(edit self, now: Int) {
   @slots.push(Slot { position_mm: 0, entered_at: now })
 }
 
+// Sprays each rack on the belt for one second.
+pub fn Conveyor.spray(edit self, edit tanks: Tanks) {
+  claim every quantity: Quantity {
+    @amount(quantity) + tanks.amount(quantity) == old @amount(quantity) + old tanks.amount(quantity)
+  }
+
+  for i, slot in @slots {
+    invariant every quantity: Quantity {
+      @amount(quantity) + tanks.amount(quantity)
+        == old @amount(quantity) + old tanks.amount(quantity)
+    }
+
+    tanks.spray(slot.zone(), edit @racks[i])
+  }
+}
+
 // Moves the belt for one second, and returns the record of the rack that came out, if one did.
 pub fn Conveyor.advance(edit self, speed: BeltSpeed, now: Int) -> Record? {
+  claim match result {
+    some(record) => old @racks == [record.rack] + @racks
+    none => @racks == old @racks
+  }
+
+  claim every quantity: Quantity {
+    @amount(quantity) + (result?.rack.amount(quantity) else 0) == old @amount(quantity)
+  }
+
   for edit slot in @slots { slot.position_mm += speed }
 
   if (try @slots.first()).position_mm < tunnel_length_mm { return none }

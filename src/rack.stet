@@ -1,4 +1,5 @@
-// One rack of plates, from the moment it's fed.
+// One rack of plates, from the moment it's fed, and what the sprays do to it.
+import ./water { Amount, Quantity, Water, degree }
 
 const name_characters = ascii_set_where(c => c is 'a'..='z' | 'A'..='Z' | '0'..='9' | '-' | '_')
 
@@ -10,6 +11,65 @@ pub type Celsius = Int where 0 <= it <= 60
 // What the kitchen says about a rack. The soil is the total on all of its plates.
 pub data Load { name: Name, plates: Plates, soil_grams: SoilGrams, celsius: Celsius }
 
-pub type Rack { pub readonly load: Load, pub readonly fed_at: Int }
+// A rack and a plate each hold as much heat as this much water.
+const rack_equivalent_ml = 800
+const plate_equivalent_ml = 120
 
-pub fn Rack.new(load: Load, now: Int) -> Rack { Rack { load, fed_at: now } }
+// The water that clings to a rack, and rides with it into the next zone.
+const film_ml = 150
+
+pub type Rack {
+  pub readonly load: Load,
+  pub readonly fed_at: Int,
+  heat: Amount,        // in the rack and its plates
+  stuck_soil: Amount,  // mg
+  film: Water = Water {},
+}
+
+pub fn Rack.new(load: Load, now: Int) -> Rack {
+  heat = load.equivalent_ml() * load.celsius * degree
+  Rack { load, fed_at: now, heat, stuck_soil: load.soil_grams * 1000 }
+}
+
+fn Load.equivalent_ml(self) -> Amount { rack_equivalent_ml + @plates * plate_equivalent_ml }
+
+pub fn Rack.temperature(self) -> Amount { @heat / @load.equivalent_ml() }
+
+// All the water, heat, soil and detergent that's in or on the rack.
+pub fn Rack.contents(self) -> Water {
+  Water { ..@film, heat: @film.heat + @heat, soil: @film.soil + @stuck_soil }
+}
+
+pub spec fn Rack.amount(self, quantity: Quantity) -> Int {
+  match quantity {
+    :heat => @film.heat + @heat
+    :soil => @film.soil + @stuck_soil
+    :ml | :detergent => @film.amount(quantity)
+  }
+}
+
+// Sprays the rack for one second. Afterward `spray` is what ran off it.
+pub fn Rack.spray(edit self, edit spray: Water) {
+  loosened = @stuck_soil * cleaning_power(spray) / 1000
+  @stuck_soil -= loosened
+  spray.soil += loosened
+  spray.add(@film)
+
+  // The plates and the water that touches them end up at the same temperature.
+  total_heat = @heat + spray.heat
+  spray.heat = total_heat * spray.ml / (spray.ml + @load.equivalent_ml())
+  @heat = total_heat - spray.heat
+
+  @film = spray.draw(film_ml)
+}
+
+// The thousandths of a rack's soil that one second of this spray loosens. Grease needs both heat
+// and detergent, and soil that's already in the water ties up a quarter of its weight in detergent.
+fn cleaning_power(spray: Water) -> Int {
+  claim 0 <= result <= 1000
+
+  if spray.ml == 0 { return 0 }
+  free_ppm = max(spray.detergent - spray.soil / 4, 0) * 1000 / spray.ml
+  celsius = spray.heat / spray.ml / degree
+  (50 + min(free_ppm, 2000) / 25) * min(celsius, 70) / 70
+}

@@ -10,7 +10,7 @@ pub table Zone | end_mm: Int | full_ml: Amount | low_ml: Amount | watts: Amount 
   prewash      | 600         | 40_000          | 20_000         | 3_000         | 40 * degree
   wash         | 1600        | 60_000          | 30_000         | 9_000         | 66 * degree
   power_rinse  | 2100        | 40_000          | 20_000         | 6_000         | 74 * degree
-  final_rinse  | 2350        | 20_000          | 10_000         | 15_000        | 86 * degree
+  final_rinse  | 2350        | 20_000          | 10_000         | 33_000        | 86 * degree
 }
 
 const supply_temperature = 50 * degree
@@ -42,6 +42,11 @@ pub fn Tank.draw(edit self, ml: Amount) -> Water {
   if @water.ml < @zone.low_ml { @is_heating = false }
   drawn
 }
+
+pub fn Tank.pour(edit self, poured: Water) { @water.add(poured) }
+
+// Takes out whatever is above the overflow.
+pub fn Tank.spill(edit self) -> Water { @draw(max(@water.ml - @zone.full_ml, 0)) }
 
 // Runs the tank for one second.
 pub fn Tank.tick(edit self, edit meters: Meters) {

@@ -1,6 +1,12 @@
 // The four tanks, and the plumbing between them.
 import ./meters { Meters }
-import ./tank { Tank }
+import ./rack { Rack }
+import ./tank { Tank, Zone }
+import ./water { Quantity, Water }
+
+// How much water reaches a rack in a second.
+const pump_ml = 400
+const final_rinse_ml = 200
 
 pub type Tanks {
   pub readonly prewash: Tank = Tank(:prewash),
@@ -8,15 +14,75 @@ pub type Tanks {
   pub readonly power_rinse: Tank = Tank(:power_rinse),
   pub readonly final_rinse: Tank = Tank(:final_rinse),
 }
+  // Used water never gets into the final rinse.
+  claim @final_rinse.water.soil == 0 and @final_rinse.water.detergent == 0
 
 pub fn Tanks.new() -> Tanks { Tanks {} }
 
 pub fn Tanks.all(self) -> [Tank; 4] { [@prewash, @wash, @power_rinse, @final_rinse] }
 
+pub fn Tanks.contents(self) -> Water {
+  var total = @prewash.water
+  total.add(@wash.water)
+  total.add(@power_rinse.water)
+  total.add(@final_rinse.water)
+  total
+}
+
+pub spec fn Tanks.amount(self, quantity: Quantity) -> Int {
+  @prewash.water.amount(quantity)
+    + @wash.water.amount(quantity)
+    + @power_rinse.water.amount(quantity)
+    + @final_rinse.water.amount(quantity)
+}
+
+// Sprays a rack for one second. The final rinse is used once and runs off into the tank before it,
+// while the other zones pump their own water around.
+pub fn Tanks.spray(edit self, zone: Zone, edit rack: Rack) {
+  claim every quantity: Quantity {
+    @amount(quantity) + rack.amount(quantity) == old @amount(quantity) + old rack.amount(quantity)
+  }
+
+  match zone {
+    :prewash => recirculate(edit @prewash, edit rack)
+    :wash => recirculate(edit @wash, edit rack)
+    :power_rinse => recirculate(edit @power_rinse, edit rack)
+    :final_rinse => {
+      var spray = @final_rinse.draw(final_rinse_ml)
+      rack.spray(edit spray)
+      @power_rinse.pour(spray)
+    }
+  }
+}
+
+fn recirculate(edit tank: Tank, edit rack: Rack) {
+  var spray = tank.draw(pump_ml)
+  rack.spray(edit spray)
+  tank.pour(spray)
+}
+
 // Runs the tanks for one second.
 pub fn Tanks.tick(edit self, edit meters: Meters) {
+  claim every quantity: Quantity {
+    @amount(quantity) - meters.balance(quantity)
+      == old @amount(quantity) - old meters.balance(quantity)
+  }
+
+  @overflow(edit meters)
   @final_rinse.tick(edit meters)
   @power_rinse.tick(edit meters)
   @wash.tick(edit meters)
   @prewash.tick(edit meters)
+}
+
+// Each tank overflows into the dirtier one before it, and the first overflows into the drain.
+fn Tanks.overflow(edit self, edit meters: Meters) {
+  // An overflow never carries soil toward the exit.
+  claim @power_rinse.water.soil <= old @power_rinse.water.soil
+  claim @power_rinse.water.soil + @wash.water.soil
+    <= old @power_rinse.water.soil + old @wash.water.soil
+
+  @wash.pour(@power_rinse.spill())
+  @prewash.pour(@wash.spill())
+  meters.went_out.add(@prewash.spill())
 }

@@ -13,6 +13,18 @@ pub data Water {
   detergent: Amount = 0,  // mg
 }
 
+// The four things that the simulation conserves, so that one claim can cover them all.
+pub type Quantity = ml | heat | soil | detergent
+
+pub spec fn Water.amount(self, quantity: Quantity) -> Int {
+  match quantity {
+    :ml => @ml
+    :heat => @heat
+    :soil => @soil
+    :detergent => @detergent
+  }
+}
+
 pub fn fresh(ml: Amount, temperature: Amount) -> Water { Water { ml, heat: ml * temperature } }
 
 pub fn Water.add(edit self, other: Water) {
