@@ -48,7 +48,10 @@ test "a rack waits its turn, rides the belt and comes out with a record" with sc
 
     wait(5s)
     (first, second) = (ask("RACK a"), ask("RACK b"))
-    expect first.starts_with("OK state=finished ")
+
+    // No detergent yet.
+    expect first.starts_with("OK state=finished verdict=rewash reason=short_wash ")
+    expect number(first, "rinse_s") == 10
     expect number(first, "left_at") - number(first, "entered_at") == 94
     expect number(second, "entered_at") - number(first, "entered_at") == 20
     expect ask("FEED a 1 1 1") == "ERR name_taken"

@@ -1,4 +1,6 @@
 // One rack of plates, from the moment it's fed, and what the sprays do to it.
+import ./tank { Zone }
+import ./treatment { Treatment }
 import ./water { Amount, Quantity, Water, degree }
 
 const name_characters = ascii_set_where(c => c is 'a'..='z' | 'A'..='Z' | '0'..='9' | '-' | '_')
@@ -21,6 +23,7 @@ const film_ml = 150
 pub type Rack {
   pub readonly load: Load,
   pub readonly fed_at: Int,
+  pub readonly treatment: Treatment = Treatment(),
   heat: Amount,        // in the rack and its plates
   stuck_soil: Amount,  // mg
   film: Water = Water {},
@@ -49,7 +52,12 @@ pub spec fn Rack.amount(self, quantity: Quantity) -> Int {
 }
 
 // Sprays the rack for one second. Afterward `spray` is what ran off it.
-pub fn Rack.spray(edit self, edit spray: Water) {
+pub fn Rack.spray(edit self, zone: Zone, edit spray: Water) {
+  // The treatment goes by the water as it reaches the rack.
+  claim treatment.counts_one_second(old @treatment, @treatment, zone, old spray)
+
+  @treatment.note(zone, spray)
+
   loosened = @stuck_soil * cleaning_power(spray) / 1000
   @stuck_soil -= loosened
   spray.soil += loosened

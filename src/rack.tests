@@ -9,7 +9,7 @@ fn liter(celsius: Amount, soil: Amount = 0, detergent: Amount = 0) -> Water {
 
 test "a spray warms the plates, takes some soil and leaves a film" {
   var rack = greasy_rack(), spray = liter(70)
-  rack.spray(edit spray)
+  rack.spray(:prewash, edit spray)
   expect rack.temperature() == 30 * degree
   expect spray == Water { ..water.fresh(850, 30 * degree), soil: 4250 }
   expect rack.contents().ml == 150 and rack.contents().soil == 95_750
@@ -17,8 +17,8 @@ test "a spray warms the plates, takes some soil and leaves a film" {
 
 test "the film carries one zone's detergent into the next" {
   var rack = greasy_rack(), wash = liter(66, detergent: 2000), rinse = liter(74)
-  rack.spray(edit wash)
-  rack.spray(edit rinse)
+  rack.spray(:wash, edit wash)
+  rack.spray(:power_rinse, edit rinse)
   expect rinse.detergent == 261
 }
 

@@ -1,6 +1,6 @@
 // The text of each reply, without its last newline.
 import ./machine { Machine }
-import ./record { Record }
+import ./record { Record, Verdict }
 import ./state { Whereabouts }
 import ./tank { Tank }
 import ./tanks { Tanks }
@@ -19,7 +19,21 @@ pub fn whereabouts(place: Whereabouts) -> Text {
 }
 
 fn record_fields(record: Record) -> Text {
-  "fed_at={record.rack.fed_at} entered_at={record.entered_at} left_at={record.left_at}"
+  rack = record.rack
+  treatment = rack.treatment
+  "{verdict_fields(record.verdict)}"
+    + " fed_at={rack.fed_at} entered_at={record.entered_at} left_at={record.left_at}"
+    + " wash_s={treatment.wash_seconds} rinse_s={treatment.rinse_seconds}"
+    + " rinse_c={celsius(treatment.coldest_rinse)} plates_c={celsius(rack.temperature())}"
+    + " soil_mg={rack.contents().soil} detergent_mg={rack.contents().detergent}"
+}
+
+fn verdict_fields(verdict: Verdict) -> Text {
+  match verdict {
+    :clean => "verdict=clean"
+    :undertreated(shortfall) => "verdict=rewash reason={shortfall.name}"
+    :still_soiled => "verdict=rewash reason=still_soiled"
+  }
 }
 
 pub fn tank_list(tanks: Tanks) -> Text {

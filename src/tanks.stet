@@ -49,7 +49,7 @@ pub fn Tanks.spray(edit self, zone: Zone, edit rack: Rack) {
     :power_rinse => recirculate(edit @power_rinse, edit rack)
     :final_rinse => {
       var spray = @final_rinse.draw(final_rinse_ml)
-      rack.spray(edit spray)
+      rack.spray(zone, edit spray)
       @power_rinse.pour(spray)
     }
   }
@@ -57,7 +57,7 @@ pub fn Tanks.spray(edit self, zone: Zone, edit rack: Rack) {
 
 fn recirculate(edit tank: Tank, edit rack: Rack) {
   var spray = tank.draw(pump_ml)
-  rack.spray(edit spray)
+  rack.spray(tank.zone, edit spray)
   tank.pour(spray)
 }
 
