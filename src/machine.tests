@@ -22,6 +22,17 @@ fn Machine.run(edit self, seconds: Int) -> List<Record> {
   records
 }
 
+fn Machine.run_until_clear(edit self) -> List<Record> {
+  var records = List<Record>()
+  deadline = @now + 3600 + 600 * @conveyor.racks.size
+  while not @conveyor.racks.is_empty() {
+    expect @now < deadline
+    records.append(@run(1))
+  }
+
+  records
+}
+
 test "cold plates take heat from the tanks, and come out hot" {
   var machine = Machine()
   machine.feed_racks(5)
@@ -33,7 +44,7 @@ test "cold plates take heat from the tanks, and come out hot" {
 test "rinse water flows backward, so each tank is cleaner than the one before it" {
   var machine = Machine()
   machine.feed_racks(10)
-  expect machine.run(300).size == 10
+  expect machine.run_until_clear().size == 10
 
   soil = machine.tanks.all().map(tank => tank.water.soil_ppm() else panic("it's full"))
   expect soil[0] > soil[1] > soil[2] > soil[3] == 0
@@ -41,4 +52,38 @@ test "rinse water flows backward, so each tank is cleaner than the one before it
 
   expect machine.meters.went_out.ml >= 10 * 2000
   expect machine.meters.went_out.soil + machine.tanks.contents().soil == 400_000
+}
+
+test "light, warm racks go through at top speed, with just the full treatment" {
+  var machine = Machine()
+  machine.feed_racks(20, plates: 6, soil_grams: 10, celsius: 30)
+  for i, record in machine.run_until_clear() {
+    expect record.verdict is :clean and record.left_at == 94 + 20 * i
+    expect record.rack.treatment.wash_seconds == 40 and record.rack.treatment.rinse_seconds == 10
+  }
+
+  expect machine.pace() == controller.stopped_by(:no_racks)
+}
+
+test "cold plates slow the belt for heat" {
+  var machine = Machine()
+  machine.feed_racks(20, soil_grams: 5, celsius: 5)
+  _ = machine.run(200)
+  expect machine.pace() is Pace { speed: 8..=20, limit: some(:heat) }
+  expect machine.run_until_clear().all(record => record.verdict is :clean)
+}
+
+test "greasy plates slow the belt for soil, and get more detergent" {
+  var machine = Machine()
+  machine.feed_racks(20, plates: 6, soil_grams: 70, celsius: 40)
+  _ = machine.run(200)
+  expect machine.pace() is Pace { speed: 8..=20, limit: some(:soil) }
+  expect machine.tanks.wash.water.detergent_ppm() is some(ppm) and ppm > 2000
+  expect machine.run_until_clear().all(record => record.verdict is :clean)
+}
+
+test "a plate that's still dirty after the full treatment isn't marked clean" {
+  var machine = Machine()
+  machine.feed_racks(1, plates: 1, soil_grams: 100)
+  expect machine.run_until_clear().map(record => record.verdict) == [:still_soiled]
 }

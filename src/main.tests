@@ -32,7 +32,7 @@ test "idle tanks stay full and hot" with scenarios {
     expect ask("TANKS").lines() == [
       "OK 4",
       "tank=prewash water_ml=40000 temp_c=40.0 soil_ppm=0 detergent_ppm=0 heater=on",
-      "tank=wash water_ml=60000 temp_c=66.0 soil_ppm=0 detergent_ppm=0 heater=on",
+      "tank=wash water_ml=60000 temp_c=66.0 soil_ppm=0 detergent_ppm=1500 heater=on",
       "tank=power_rinse water_ml=40000 temp_c=74.0 soil_ppm=0 detergent_ppm=0 heater=on",
       "tank=final_rinse water_ml=20000 temp_c=86.0 soil_ppm=0 detergent_ppm=0 heater=on",
     ]
@@ -42,15 +42,14 @@ test "idle tanks stay full and hot" with scenarios {
 test "a rack waits its turn, rides the belt and comes out with a record" with scenarios {
   with_server(() => {
     expect ask("RACK b") == "ERR unknown_rack"
-    expect ask("FEED a 18 60 15\nFEED b 18 60 15") == "OK ahead=0\nOK ahead=1"
+    expect ask("FEED a 6 20 30\nFEED b 6 20 30") == "OK ahead=0\nOK ahead=1"
     expect ask("RACK a").starts_with("OK state=on_belt zone=prewash position_mm=")
     expect ask("RACK b") == "OK state=waiting ahead=1"
 
     wait(5s)
     (first, second) = (ask("RACK a"), ask("RACK b"))
 
-    // No detergent yet.
-    expect first.starts_with("OK state=finished verdict=rewash reason=short_wash ")
+    expect first.starts_with("OK state=finished verdict=clean ")
     expect number(first, "rinse_s") == 10
     expect number(first, "left_at") - number(first, "entered_at") == 94
     expect number(second, "entered_at") - number(first, "entered_at") == 20

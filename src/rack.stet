@@ -58,7 +58,7 @@ pub fn Rack.spray(edit self, zone: Zone, edit spray: Water) {
 
   @treatment.note(zone, spray)
 
-  loosened = @stuck_soil * cleaning_power(spray) / 1000
+  loosened = (@stuck_soil * cleaning_power(spray)).ceil_div(1000)
   @stuck_soil -= loosened
   spray.soil += loosened
   spray.add(@film)

@@ -7,7 +7,11 @@ import ./tanks { Tanks }
 import ./water { Amount, degree }
 
 pub fn status(machine: Machine) -> Text {
+  pace = machine.pace()
+  used = machine.meters.came_in
   "OK now={machine.now} pile={machine.conveyor.pile_size()} on_belt={machine.conveyor.slots.size}"
+    + " belt_mm_s={pace.speed} limited_by={pace.limit?.name else "none"}"
+    + " water_used_ml={used.ml} detergent_used_mg={used.detergent}"
 }
 
 pub fn whereabouts(place: Whereabouts) -> Text {

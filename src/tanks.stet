@@ -2,7 +2,7 @@
 import ./meters { Meters }
 import ./rack { Rack }
 import ./tank { Tank, Zone }
-import ./water { Quantity, Water }
+import ./water { Amount, Quantity, Water }
 
 // How much water reaches a rack in a second.
 const pump_ml = 400
@@ -59,6 +59,12 @@ fn recirculate(edit tank: Tank, edit rack: Rack) {
   var spray = tank.draw(pump_ml)
   rack.spray(tank.zone, edit spray)
   tank.pour(spray)
+}
+
+// Detergent goes into the wash tank, and reaches the others with the overflow and on the racks.
+pub fn Tanks.dose(edit self, mg: Amount, edit meters: Meters) {
+  @wash.pour(Water { detergent: mg })
+  meters.came_in.detergent += mg
 }
 
 // Runs the tanks for one second.
