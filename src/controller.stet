@@ -11,7 +11,7 @@ import ./water { Amount, degree }
 const crawl_speed = 8
 
 // What keeps the belt below its top speed.
-pub type Limit = no_racks | low_water | detergent | heat | soil
+pub type Limit = exit_blocked | no_racks | low_water | detergent | heat | soil
 
 pub data Pace { speed: BeltSpeed, limit: Limit? = none }
 

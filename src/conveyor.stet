@@ -1,5 +1,5 @@
 // Keeps track of every rack that hasn't come out yet, whether it's in the pile or on the belt.
-import ./rack { Name, Rack }
+import ./rack { Load, Name, Rack }
 import ./record { Record }
 import ./tank { Zone }
 import ./tanks { Tanks }
@@ -34,6 +34,8 @@ pub fn Conveyor.find(self, name: Name) -> Size? {
   @racks.find_where(rack => rack.load.name == name)
 }
 
+pub spec fn Conveyor.loads(self) -> [Load] { @racks.map(rack => rack.load) }
+
 pub spec fn Conveyor.amount(self, quantity: Quantity) -> Int {
   @racks.sum(rack => rack.amount(quantity))
 }
@@ -49,6 +51,7 @@ pub fn Conveyor.admit(edit self, now: Int) {
 
 // Sprays each rack on the belt for one second.
 pub fn Conveyor.spray(edit self, edit tanks: Tanks) {
+  claim @loads() == old @loads()
   claim every quantity: Quantity {
     @amount(quantity) + tanks.amount(quantity) == old @amount(quantity) + old tanks.amount(quantity)
   }

@@ -13,6 +13,7 @@ pub type Machine {
   pub readonly conveyor: Conveyor = Conveyor(),
   pub readonly tanks: Tanks,
   pub readonly meters: Meters,
+  pub readonly is_exit_blocked: Bool = false,
 }
   // No water, heat, soil or detergent appears from nowhere, or vanishes.
   claim every quantity: Quantity {
@@ -27,19 +28,33 @@ pub fn Machine.new() -> Machine {
 }
 
 pub fn Machine.feed(edit self, load: Load) {
+  claim @conveyor.loads() == old @conveyor.loads() + [load]
+
   rack = Rack(load, @now)
   @meters.came_in.add(rack.contents())
   @conveyor.feed(rack)
 }
 
+pub fn Machine.set_exit_blocked(edit self, is_blocked: Bool) { @is_exit_blocked = is_blocked }
+
 // How the belt will run in the next second.
 pub fn Machine.pace(self) -> Pace {
+  if @is_exit_blocked { return controller.stopped_by(:exit_blocked) }
   if @conveyor.racks.is_empty() { return controller.stopped_by(:no_racks) }
   controller.pace(@tanks)
 }
 
 // Runs the machine for one second, and returns the record of the rack that came out, if one did.
 pub fn Machine.tick(edit self) -> Record? {
+  // While the exit is blocked, no rack moves, goes in or comes out.
+  claim if old @is_exit_blocked { result is none and @conveyor == old @conveyor }
+
+  // No rack is lost, repeated or overtaken. Only the oldest can leave, and only with its record.
+  claim match result {
+    some(record) => old @conveyor.loads() == [record.rack.load] + @conveyor.loads()
+    none => @conveyor.loads() == old @conveyor.loads()
+  }
+
   speed = @pace().speed
 
   // The sprays stop with the belt, so that a stop doesn't use up water and heat.

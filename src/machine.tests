@@ -87,3 +87,19 @@ test "a plate that's still dirty after the full treatment isn't marked clean" {
   machine.feed_racks(1, plates: 1, soil_grams: 100)
   expect machine.run_until_clear().map(record => record.verdict) == [:still_soiled]
 }
+
+test "an exit that's blocked at any second only delays the racks" {
+  var machine = Machine()
+  machine.feed_racks(6)
+  var records = machine.run(each(0..130))
+
+  machine.set_exit_blocked(true)
+  before = copy machine.conveyor
+  expect machine.run(300).is_empty()
+  expect machine.conveyor == before
+
+  machine.set_exit_blocked(false)
+  records.append(machine.run_until_clear())
+  expect records.map(record => record.rack.load.name) == List.filled_by(6, i => "r0-{i}")
+  expect records.all(record => record.verdict is :clean)
+}

@@ -57,6 +57,25 @@ test "a rack waits its turn, rides the belt and comes out with a record" with sc
   })
 }
 
+test "a blocked exit holds each rack where it is, until it's cleared" with scenarios {
+  with_server(() => {
+    _ = ask("FEED a 18 40 10\nFEED b 18 40 10")
+    wait(1s)
+    expect ask("EXIT BLOCKED", "exit sensor") == "OK"
+    places = ask("RACK a\nRACK b")
+    expect places.count("state=on_belt") == 2
+    expect ask("FEED c 18 40 10") == "OK ahead=2"
+
+    wait(10s)
+    expect ask("RACK a\nRACK b") == places
+    expect ask("STATUS").contains(" pile=1 on_belt=2 belt_mm_s=0 limited_by=exit_blocked ")
+
+    expect ask("EXIT CLEAR", "exit sensor") == "OK"
+    wait(5s)
+    expect ask("RACK a\nRACK b\nRACK c").count("verdict=clean") == 3
+  })
+}
+
 test "clients that feed at once each get their own place in the pile" with scenarios {
   with_server(() => {
     replies = simulate(only: [], () => tasks.map_index(3, i => ask("FEED r{i} 18 60 15", "c{i}")))

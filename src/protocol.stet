@@ -1,7 +1,7 @@
 // Parses a line into a command. README.md describes the protocol.
 import ./rack { Celsius, Load, Name, Plates, SoilGrams }
 
-pub type Command = feed(Load) | rack(Name) | tanks | status
+pub type Command = feed(Load) | rack(Name) | tanks | status | exit(is_blocked: Bool)
 
 // Returns none if the line isn't a command, or has a value that's out of range.
 pub fn parse(line: [u8]) -> Command? {
@@ -15,6 +15,8 @@ pub fn parse(line: [u8]) -> Command? {
     ["RACK", name] => :rack(try Name.of(name))
     ["TANKS"] => :tanks
     ["STATUS"] => :status
+    ["EXIT", "BLOCKED"] => :exit(true)
+    ["EXIT", "CLEAR"] => :exit(false)
     else => none
   }
 }

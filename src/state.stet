@@ -44,6 +44,8 @@ pub fn State.feed(edit self, load: Load) -> Size fails Refusal {
   racks_ahead
 }
 
+pub fn State.set_exit_blocked(edit self, is_blocked: Bool) { @machine.set_exit_blocked(is_blocked) }
+
 pub fn State.run(edit self, seconds: Int) {
   for _ in 0..seconds {
     if @machine.tick() is some(record) { @keep(record, max_records) }
