@@ -11,7 +11,7 @@ import ./water { Amount, degree }
 const crawl_speed = 8
 
 // What keeps the belt below its top speed.
-pub type Limit = exit_blocked | no_racks | low_water | detergent | heat | soil
+pub type Limit = exit_blocked | no_racks | dump | low_water | detergent | heat | soil
 
 pub data Pace { speed: BeltSpeed, limit: Limit? = none }
 
@@ -19,6 +19,7 @@ pub fn stopped_by(limit: Limit) -> Pace { Pace { speed: 0, limit } }
 
 // The belt runs at the pace that suits the tank that's furthest behind.
 pub fn pace(tanks: Tanks) -> Pace {
+  if tanks.all().any(tank => tank.is_draining) { return stopped_by(:dump) }
   if tanks.all().any(tank => lacks_water(tank)) { return stopped_by(:low_water) }
   if lacks_detergent(tanks.wash) { return stopped_by(:detergent) }
 
@@ -58,7 +59,7 @@ fn speed_for_heat(tank: Tank) -> BeltSpeed {
 }
 
 // A slower belt gives each rack a longer wash and more fresh water. The final rinse has no soil.
-table soil_limit_ppm(zone: Zone) -> Int? {
+pub table soil_limit_ppm(zone: Zone) -> Int? {
   :prewash     => 20_000
   :wash        => 5000
   :power_rinse => 500

@@ -2,6 +2,7 @@
 // own, so the same commands at the same seconds always give the same results.
 import ./controller { Pace }
 import ./conveyor { Conveyor }
+import ./dumping { DumpPlan }
 import ./meters { Meters }
 import ./rack { Load, Rack }
 import ./record { Record }
@@ -14,6 +15,7 @@ pub type Machine {
   pub readonly tanks: Tanks,
   pub readonly meters: Meters,
   pub readonly is_exit_blocked: Bool = false,
+  pub readonly dump_plan: DumpPlan = DumpPlan(),
 }
   // No water, heat, soil or detergent appears from nowhere, or vanishes.
   claim every quantity: Quantity {
@@ -55,11 +57,13 @@ pub fn Machine.tick(edit self) -> Record? {
     none => @conveyor.loads() == old @conveyor.loads()
   }
 
+  if @dump_plan.tick(@tanks, @conveyor) { @tanks.dump_where(dumping.is_stale) }
+
   speed = @pace().speed
 
   // The sprays stop with the belt, so that a stop doesn't use up water and heat.
   if speed > 0 {
-    @conveyor.admit(@now)
+    if not @dump_plan.is_due { @conveyor.admit(@now) }
     @conveyor.spray(edit @tanks)
   }
 

@@ -103,3 +103,32 @@ test "an exit that's blocked at any second only delays the racks" {
   expect records.map(record => record.rack.load.name) == List.filled_by(6, i => "r0-{i}")
   expect records.all(record => record.verdict is :clean)
 }
+
+test "stale water is kept through a rush, and dumped after a quiet minute" {
+  var machine = Machine()
+  machine.feed_racks(20, soil_grams: 40)
+  _ = machine.run_until_clear()
+  _ = machine.run(59)
+  expect machine.tanks.wash.dumps == 0 and dumping.is_stale(machine.tanks.wash)
+
+  _ = machine.run(1)
+  expect machine.tanks.wash.is_draining
+
+  _ = machine.run(600)
+  expect machine.tanks.all().map(tank => tank.dumps) == [0, 1, 0, 0]
+  expect machine.tanks.wash.water.soil == 0 and machine.tanks.wash.water.detergent_ppm() == 1500
+  expect controller.pace(machine.tanks) == Pace { speed: 25 }
+}
+
+test "spent water is dumped in a rush, once the tunnel has emptied" {
+  var machine = Machine()
+  machine.feed_racks(12, soil_grams: 400)
+  while not machine.dump_plan.is_due { _ = machine.run(1) }
+
+  waiting = machine.conveyor.pile_size()
+  while not machine.tanks.wash.is_draining { _ = machine.run(1) }
+
+  expect machine.conveyor.slots.is_empty() and machine.conveyor.pile_size() == waiting > 0
+  expect machine.pace() == controller.stopped_by(:dump)
+  expect machine.run_until_clear().count(record => record.verdict is :clean) == waiting
+}

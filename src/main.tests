@@ -31,10 +31,10 @@ test "idle tanks stay full and hot" with scenarios {
     wait(5s)
     expect ask("TANKS").lines() == [
       "OK 4",
-      "tank=prewash water_ml=40000 temp_c=40.0 soil_ppm=0 detergent_ppm=0 heater=on",
-      "tank=wash water_ml=60000 temp_c=66.0 soil_ppm=0 detergent_ppm=1500 heater=on",
-      "tank=power_rinse water_ml=40000 temp_c=74.0 soil_ppm=0 detergent_ppm=0 heater=on",
-      "tank=final_rinse water_ml=20000 temp_c=86.0 soil_ppm=0 detergent_ppm=0 heater=on",
+      "tank=prewash water_ml=40000 temp_c=40.0 soil_ppm=0 detergent_ppm=0 heater=on dumps=0",
+      "tank=wash water_ml=60000 temp_c=66.0 soil_ppm=0 detergent_ppm=1500 heater=on dumps=0",
+      "tank=power_rinse water_ml=40000 temp_c=74.0 soil_ppm=0 detergent_ppm=0 heater=on dumps=0",
+      "tank=final_rinse water_ml=20000 temp_c=86.0 soil_ppm=0 detergent_ppm=0 heater=on dumps=0",
     ]
   })
 }

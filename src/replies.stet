@@ -49,7 +49,7 @@ fn tank_line(tank: Tank) -> Text {
   water = tank.water
   "tank={tank.zone.name} water_ml={water.ml} temp_c={celsius(water.temperature())}"
     + " soil_ppm={number(water.soil_ppm())} detergent_ppm={number(water.detergent_ppm())}"
-    + " heater={if tank.is_heating { "on" } else { "off" }}"
+    + " heater={if tank.is_heating { "on" } else { "off" }} dumps={tank.dumps}"
 }
 
 fn number(reading: Amount?) -> Text { "{reading else return "none"}" }

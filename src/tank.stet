@@ -1,7 +1,7 @@
 // One tank, with its heater and its valves. Only this module can change a tank's water, so no other
 // code can get around the heater's cutoff.
 import ./meters { Meters }
-import ./water { Amount, Water, degree }
+import ./water { Amount, Quantity, Water, degree }
 
 // The tunnel's zones, in the order that a rack meets them. Each ends `end_mm` from the entrance,
 // and has a tank of its own. A heater is covered at `low_ml`, and its thermostat aims for
@@ -10,12 +10,13 @@ pub table Zone | end_mm: Int | full_ml: Amount | low_ml: Amount | watts: Amount 
   prewash      | 600         | 40_000          | 20_000         | 3_000         | 40 * degree
   wash         | 1600        | 60_000          | 30_000         | 9_000         | 66 * degree
   power_rinse  | 2100        | 40_000          | 20_000         | 6_000         | 74 * degree
-  final_rinse  | 2350        | 20_000          | 10_000         | 33_000        | 86 * degree
+  final_rinse  | 2350        | 20_000          | 10_000         | 24_000        | 86 * degree
 }
 
-const supply_temperature = 50 * degree
+const supply_temperature = 60 * degree
 const room_temperature = 20 * degree
-const fill_ml_per_second = 500
+const fill_ml_per_second = 1000
+const drain_ml_per_second = 2000
 const millicalories_per_joule = 239
 
 // Each second, a tank loses this fraction of the heat that it has above room temperature.
@@ -25,6 +26,8 @@ pub type Tank {
   pub readonly zone: Zone,
   pub readonly water: Water,
   pub readonly is_heating: Bool = false,
+  pub readonly is_draining: Bool = false,
+  pub readonly dumps: Int = 0,
 }
   // A heater is never on in a tank whose water is too low.
   claim if @is_heating { @water.ml >= @zone.low_ml }
@@ -48,11 +51,27 @@ pub fn Tank.pour(edit self, poured: Water) { @water.add(poured) }
 // Takes out whatever is above the overflow.
 pub fn Tank.spill(edit self) -> Water { @draw(max(@water.ml - @zone.full_ml, 0)) }
 
+// Opens the drain, which closes again once the tank is empty. The tank then refills.
+pub fn Tank.dump(edit self) {
+  if not @is_draining { @dumps += 1 }
+  @is_draining = true
+}
+
 // Runs the tank for one second.
 pub fn Tank.tick(edit self, edit meters: Meters) {
-  @top_up(edit meters)
+  claim every quantity: Quantity {
+    @water.amount(quantity) - meters.balance(quantity)
+      == old @water.amount(quantity) - old meters.balance(quantity)
+  }
+
+  if @is_draining { @drain(edit meters) } else { @top_up(edit meters) }
   @cool(edit meters)
   @heat(edit meters)
+}
+
+fn Tank.drain(edit self, edit meters: Meters) {
+  meters.went_out.add(@draw(drain_ml_per_second))
+  @is_draining = @water.ml > 0
 }
 
 fn Tank.top_up(edit self, edit meters: Meters) {

@@ -19,12 +19,16 @@ test "the heater is cut as soon as the water drops below the low mark" {
   expect not tank.is_heating
 }
 
-test "an empty tank fills, and isn't heated until its heater is covered" {
+test "a dumped tank empties and refills, and isn't heated until its heater is covered" {
   var tank = Tank(:wash)
-  _ = tank.draw(60_000)
-  tank.run(59)
-  expect tank.water.ml == 29_500 and not tank.is_heating
-  expect tank.water.temperature() is some(temperature) and temperature < 50 * degree
+  tank.pour(Water { soil: 500_000, detergent: 90_000 })
+  tank.dump()
+  tank.run(30)
+  expect tank.water == Water {} and not tank.is_heating
+
+  tank.run(29)
+  expect tank.water.ml == 29_000 and not tank.is_heating
+  expect tank.water.temperature() is some(temperature) and temperature < 60 * degree
 
   tank.run(1)
   expect tank.is_heating

@@ -67,6 +67,13 @@ pub fn Tanks.dose(edit self, mg: Amount, edit meters: Meters) {
   meters.came_in.detergent += mg
 }
 
+// The final rinse only ever holds fresh water, so it's never dumped.
+pub fn Tanks.dump_where(edit self, is_chosen: fn(Tank) -> Bool) {
+  if is_chosen(@prewash) { @prewash.dump() }
+  if is_chosen(@wash) { @wash.dump() }
+  if is_chosen(@power_rinse) { @power_rinse.dump() }
+}
+
 // Runs the tanks for one second.
 pub fn Tanks.tick(edit self, edit meters: Meters) {
   claim every quantity: Quantity {
