@@ -16,13 +16,13 @@ pub type DumpPlan {
 pub fn DumpPlan.new() -> DumpPlan { DumpPlan {} }
 
 // Call this each second. It returns true when it's time to dump every tank that `is_stale`.
-pub fn DumpPlan.tick(edit self, tanks: Tanks, conveyor: Conveyor) -> Bool {
-  // A dump never begins while a rack is in the tunnel.
-  claim if result { conveyor.slots.is_empty() }
+pub fn DumpPlan.tick(edit self, tanks: Tanks, conveyor: Conveyor, has_supply: Bool) -> Bool {
+  // A dump never begins while a rack is in the tunnel, or when the tank couldn't be refilled.
+  claim if result { conveyor.slots.is_empty() and has_supply }
 
   @idle_seconds = if conveyor.racks.is_empty() { @idle_seconds + 1 } else { 0 }
   if tanks.all().any(tank => is_spent(tank)) { @is_due = true }
-  if not conveyor.slots.is_empty() { return false }
+  if not conveyor.slots.is_empty() or not has_supply { return false }
 
   was_due = replace(edit @is_due, false)
   was_due or @idle_seconds >= lull_seconds

@@ -1,7 +1,7 @@
 // The whole dishwasher, which moves forward one simulated second at a time. It uses no clock of its
 // own, so the same commands at the same seconds always give the same results.
 import ./controller { Pace }
-import ./conveyor { Conveyor }
+import ./conveyor { BeltSpeed, Conveyor }
 import ./dumping { DumpPlan }
 import ./meters { Meters }
 import ./rack { Load, Rack }
@@ -15,6 +15,8 @@ pub type Machine {
   pub readonly tanks: Tanks,
   pub readonly meters: Meters,
   pub readonly is_exit_blocked: Bool = false,
+  pub readonly has_supply: Bool = true,  // of fresh water
+  is_running_out: Bool = false,
   pub readonly dump_plan: DumpPlan = DumpPlan(),
 }
   // No water, heat, soil or detergent appears from nowhere, or vanishes.
@@ -37,19 +39,47 @@ pub fn Machine.feed(edit self, load: Load) {
   @conveyor.feed(rack)
 }
 
-pub fn Machine.set_exit_blocked(edit self, is_blocked: Bool) { @is_exit_blocked = is_blocked }
+// What the kitchen can do to the machine, apart from feeding it.
+pub type Event =
+  | exit_blocked
+  | exit_cleared
+  | water_off
+  | water_on
+  | run_out  // Carry out the racks that are in the tunnel, without washing them any further.
+
+pub fn Machine.handle(edit self, event: Event) {
+  // No event loses or moves a rack, and only clearing the exit unblocks it.
+  claim @conveyor == old @conveyor
+  claim @is_exit_blocked
+    == (event is :exit_blocked or (old @is_exit_blocked and event is not :exit_cleared))
+
+  match event {
+    :exit_blocked => @is_exit_blocked = true
+    :exit_cleared => @is_exit_blocked = false
+    :water_off => @has_supply = false
+    :water_on => @has_supply = true
+    :run_out => @is_running_out = not @conveyor.slots.is_empty()
+  }
+}
 
 // How the belt will run in the next second.
 pub fn Machine.pace(self) -> Pace {
   if @is_exit_blocked { return controller.stopped_by(:exit_blocked) }
   if @conveyor.racks.is_empty() { return controller.stopped_by(:no_racks) }
+  if @is_running_out { return Pace { speed: conveyor.top_speed } }
+  if @dump_plan.is_due and @conveyor.slots.is_empty() { return controller.stopped_by(:dump) }
   controller.pace(@tanks)
 }
+
+// The sprays stop with the belt, so that a stop doesn't use up water and heat.
+pub fn Machine.is_spraying(self, speed: BeltSpeed) -> Bool { speed > 0 and not @is_running_out }
 
 // Runs the machine for one second, and returns the record of the rack that came out, if one did.
 pub fn Machine.tick(edit self) -> Record? {
   // While the exit is blocked, no rack moves, goes in or comes out.
   claim if old @is_exit_blocked { result is none and @conveyor == old @conveyor }
+
+  claim @is_exit_blocked == old @is_exit_blocked
 
   // No rack is lost, repeated or overtaken. Only the oldest can leave, and only with its record.
   claim match result {
@@ -57,22 +87,21 @@ pub fn Machine.tick(edit self) -> Record? {
     none => @conveyor.loads() == old @conveyor.loads()
   }
 
-  if @dump_plan.tick(@tanks, @conveyor) { @tanks.dump_where(dumping.is_stale) }
+  if @dump_plan.tick(@tanks, @conveyor, @has_supply) { @tanks.dump_where(dumping.is_stale) }
 
   speed = @pace().speed
-
-  // The sprays stop with the belt, so that a stop doesn't use up water and heat.
-  if speed > 0 {
+  if @is_spraying(speed) {
     if not @dump_plan.is_due { @conveyor.admit(@now) }
     @conveyor.spray(edit @tanks)
   }
 
   @tanks.dose(controller.dose(@tanks.wash), edit @meters)
-  @tanks.tick(edit @meters)
+  @tanks.tick(@has_supply, edit @meters)
   @now += 1
   if speed == 0 { return none }
 
   record = try @conveyor.advance(speed, @now)
   @meters.went_out.add(record.rack.contents())
+  if @conveyor.slots.is_empty() { @is_running_out = false }
   record
 }

@@ -1,4 +1,5 @@
 import ./rack { Celsius, Plates, SoilGrams }
+import ./record { Verdict }
 import ./water { degree }
 
 fn Machine.feed_racks(
@@ -93,12 +94,12 @@ test "an exit that's blocked at any second only delays the racks" {
   machine.feed_racks(6)
   var records = machine.run(each(0..130))
 
-  machine.set_exit_blocked(true)
+  machine.handle(:exit_blocked)
   before = copy machine.conveyor
   expect machine.run(300).is_empty()
   expect machine.conveyor == before
 
-  machine.set_exit_blocked(false)
+  machine.handle(:exit_cleared)
   records.append(machine.run_until_clear())
   expect records.map(record => record.rack.load.name) == List.filled_by(6, i => "r0-{i}")
   expect records.all(record => record.verdict is :clean)
@@ -131,4 +132,52 @@ test "spent water is dumped in a rush, once the tunnel has emptied" {
   expect machine.conveyor.slots.is_empty() and machine.conveyor.pile_size() == waiting > 0
   expect machine.pace() == controller.stopped_by(:dump)
   expect machine.run_until_clear().count(record => record.verdict is :clean) == waiting
+}
+
+test "without fresh water the belt stops, and its racks are finished when the water is back" {
+  var machine = Machine()
+  machine.feed_racks(8)
+  machine.handle(:water_off)
+  var records = machine.run(3600)
+  expect records.size == 1 and machine.pace() == controller.stopped_by(:low_water)
+
+  machine.handle(:water_on)
+  records.append(machine.run_until_clear())
+  expect records.count(record => record.verdict is :clean) == 8
+}
+
+test "a tank that can't refill after a dump stays unheated" {
+  var machine = Machine()
+  machine.feed_racks(20)
+  while not machine.tanks.wash.is_draining { _ = machine.run(1) }
+
+  machine.handle(:water_off)
+  _ = machine.run(3600)
+  expect machine.tanks.wash.water.ml == 0 and not machine.tanks.wash.is_heating
+}
+
+test "racks that are run out are only clean if their treatment was already complete" {
+  (seconds, verdict) = each(
+    (63, Verdict.undertreated(:short_wash)),
+    (64, Verdict.undertreated(:short_rinse)),
+    (93, Verdict.undertreated(:short_rinse)),
+  )
+  var machine = Machine()
+  machine.feed_racks(1, plates: 6, soil_grams: 10, celsius: 30)
+  _ = machine.run(seconds)
+  machine.handle(:run_out)
+  expect machine.run_until_clear().map(record => record.verdict) == [verdict]
+}
+
+test "a run-out waits for a blocked exit, and leaves the pile to be washed" {
+  var machine = Machine()
+  machine.feed_racks(4)
+  _ = machine.run(30)
+  machine.handle(:exit_blocked)
+  machine.handle(:run_out)
+  expect machine.run(300).is_empty()
+
+  machine.handle(:exit_cleared)
+  are_clean = machine.run_until_clear().map(record => record.verdict is :clean)
+  expect are_clean == [false, false, true, true]
 }

@@ -76,6 +76,23 @@ test "a blocked exit holds each rack where it is, until it's cleared" with scena
   })
 }
 
+test "racks that are stranded without water can be run out, and aren't clean" with scenarios {
+  with_server(() => {
+    expect ask("WATER OFF") == "OK"
+    _ = ask("FEED a 18 40 10\nFEED b 18 40 10\nFEED c 18 40 10")
+    wait(10s)
+    expect ask("STATUS").contains(" belt_mm_s=0 limited_by=low_water sprays=off supply=off ")
+
+    expect ask("RUNOUT") == "OK"
+    wait(2s)
+    expect ask("RACK c").starts_with("OK state=finished verdict=rewash reason=short_rinse ")
+
+    _ = ask("WATER ON\nFEED c-again 18 0 60")
+    wait(5s)
+    expect ask("RACK c-again").contains(" verdict=clean ")
+  })
+}
+
 test "clients that feed at once each get their own place in the pile" with scenarios {
   with_server(() => {
     replies = simulate(only: [], () => tasks.map_index(3, i => ask("FEED r{i} 18 60 15", "c{i}")))

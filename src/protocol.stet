@@ -1,7 +1,8 @@
 // Parses a line into a command. README.md describes the protocol.
+import ./machine { Event }
 import ./rack { Celsius, Load, Name, Plates, SoilGrams }
 
-pub type Command = feed(Load) | rack(Name) | tanks | status | exit(is_blocked: Bool)
+pub type Command = feed(Load) | rack(Name) | tanks | status | event(Event)
 
 // Returns none if the line isn't a command, or has a value that's out of range.
 pub fn parse(line: [u8]) -> Command? {
@@ -15,8 +16,11 @@ pub fn parse(line: [u8]) -> Command? {
     ["RACK", name] => :rack(try Name.of(name))
     ["TANKS"] => :tanks
     ["STATUS"] => :status
-    ["EXIT", "BLOCKED"] => :exit(true)
-    ["EXIT", "CLEAR"] => :exit(false)
+    ["EXIT", "BLOCKED"] => :event(:exit_blocked)
+    ["EXIT", "CLEAR"] => :event(:exit_cleared)
+    ["WATER", "OFF"] => :event(:water_off)
+    ["WATER", "ON"] => :event(:water_on)
+    ["RUNOUT"] => :event(:run_out)
     else => none
   }
 }

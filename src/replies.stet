@@ -11,6 +11,7 @@ pub fn status(machine: Machine) -> Text {
   used = machine.meters.came_in
   "OK now={machine.now} pile={machine.conveyor.pile_size()} on_belt={machine.conveyor.slots.size}"
     + " belt_mm_s={pace.speed} limited_by={pace.limit?.name else "none"}"
+    + " sprays={on_off(machine.is_spraying(pace.speed))} supply={on_off(machine.has_supply)}"
     + " water_used_ml={used.ml} detergent_used_mg={used.detergent}"
 }
 
@@ -49,7 +50,11 @@ fn tank_line(tank: Tank) -> Text {
   water = tank.water
   "tank={tank.zone.name} water_ml={water.ml} temp_c={celsius(water.temperature())}"
     + " soil_ppm={number(water.soil_ppm())} detergent_ppm={number(water.detergent_ppm())}"
-    + " heater={if tank.is_heating { "on" } else { "off" }} dumps={tank.dumps}"
+    + " heater={on_off(tank.is_heating)} dumps={tank.dumps}"
+}
+
+fn on_off(is_on: Bool) -> Str {
+  if is_on { "on" } else { "off" }
 }
 
 fn number(reading: Amount?) -> Text { "{reading else return "none"}" }

@@ -2,7 +2,7 @@
 // state stays as it was and the other connections carry on.
 import shared_state { Queue, SharedState, Table, Visitor }
 import ./conveyor { Slot }
-import ./machine { Machine }
+import ./machine { Event, Machine }
 import ./rack { Load, Name }
 import ./record { Record }
 
@@ -44,7 +44,7 @@ pub fn State.feed(edit self, load: Load) -> Size fails Refusal {
   racks_ahead
 }
 
-pub fn State.set_exit_blocked(edit self, is_blocked: Bool) { @machine.set_exit_blocked(is_blocked) }
+pub fn State.handle(edit self, event: Event) { @machine.handle(event) }
 
 pub fn State.run(edit self, seconds: Int) {
   for _ in 0..seconds {

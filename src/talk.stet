@@ -41,8 +41,8 @@ fn run_command(command: Command) -> Text {
     }
     :tanks => shared_state.read(Shared, state => replies.tank_list(state.machine.tanks))
     :status => shared_state.read(Shared, state => replies.status(state.machine))
-    :exit(is_blocked) => {
-      shared_state.change(Shared, (state, _) => state.set_exit_blocked(is_blocked))
+    :event(event) => {
+      shared_state.change(Shared, (state, _) => state.handle(event))
       "OK"
     }
   }

@@ -58,13 +58,13 @@ pub fn Tank.dump(edit self) {
 }
 
 // Runs the tank for one second.
-pub fn Tank.tick(edit self, edit meters: Meters) {
+pub fn Tank.tick(edit self, has_supply: Bool, edit meters: Meters) {
   claim every quantity: Quantity {
     @water.amount(quantity) - meters.balance(quantity)
       == old @water.amount(quantity) - old meters.balance(quantity)
   }
 
-  if @is_draining { @drain(edit meters) } else { @top_up(edit meters) }
+  if @is_draining { @drain(edit meters) } else if has_supply { @top_up(edit meters) }
   @cool(edit meters)
   @heat(edit meters)
 }

@@ -1,6 +1,6 @@
 fn Tank.run(edit self, seconds: Int) {
   var meters = Meters {}
-  for _ in 0..seconds { @tick(edit meters) }
+  for _ in 0..seconds { @tick(has_supply: true, edit meters) }
 }
 
 test "the thermostat makes up for what the walls lose" {

@@ -75,17 +75,17 @@ pub fn Tanks.dump_where(edit self, is_chosen: fn(Tank) -> Bool) {
 }
 
 // Runs the tanks for one second.
-pub fn Tanks.tick(edit self, edit meters: Meters) {
+pub fn Tanks.tick(edit self, has_supply: Bool, edit meters: Meters) {
   claim every quantity: Quantity {
     @amount(quantity) - meters.balance(quantity)
       == old @amount(quantity) - old meters.balance(quantity)
   }
 
   @overflow(edit meters)
-  @final_rinse.tick(edit meters)
-  @power_rinse.tick(edit meters)
-  @wash.tick(edit meters)
-  @prewash.tick(edit meters)
+  @final_rinse.tick(has_supply, edit meters)
+  @power_rinse.tick(has_supply, edit meters)
+  @wash.tick(has_supply, edit meters)
+  @prewash.tick(has_supply, edit meters)
 }
 
 // Each tank overflows into the dirtier one before it, and the first overflows into the drain.
