@@ -93,6 +93,21 @@ test "racks that are stranded without water can be run out, and aren't clean" wi
   })
 }
 
+test "the last rack comes out when the estimate said it would" with scenarios {
+  with_server(() => {
+    expect ask("ESTIMATE").starts_with("OK racks=0 seconds=0 ")
+    _ = ask(List.filled_by(20, i => "FEED r{i} 18 200 5").join("\n"))
+    estimate = ask("ESTIMATE")
+    expect estimate.starts_with("OK racks=20 ") and estimate.ends_with(" assuming=nothing")
+
+    wait(Duration.from_seconds(number(estimate, "seconds") / 60 + 1))
+    expect number(ask("RACK r19"), "left_at") == number(estimate, "clear_at")
+
+    _ = ask("EXIT BLOCKED\nWATER OFF")
+    expect ask("ESTIMATE").ends_with(" assuming=exit_clear,water_on")
+  })
+}
+
 test "clients that feed at once each get their own place in the pile" with scenarios {
   with_server(() => {
     replies = simulate(only: [], () => tasks.map_index(3, i => ask("FEED r{i} 18 60 15", "c{i}")))

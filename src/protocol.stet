@@ -2,7 +2,7 @@
 import ./machine { Event }
 import ./rack { Celsius, Load, Name, Plates, SoilGrams }
 
-pub type Command = feed(Load) | rack(Name) | tanks | status | event(Event)
+pub type Command = feed(Load) | rack(Name) | tanks | status | estimate | event(Event)
 
 // Returns none if the line isn't a command, or has a value that's out of range.
 pub fn parse(line: [u8]) -> Command? {
@@ -16,6 +16,7 @@ pub fn parse(line: [u8]) -> Command? {
     ["RACK", name] => :rack(try Name.of(name))
     ["TANKS"] => :tanks
     ["STATUS"] => :status
+    ["ESTIMATE"] => :estimate
     ["EXIT", "BLOCKED"] => :event(:exit_blocked)
     ["EXIT", "CLEAR"] => :event(:exit_cleared)
     ["WATER", "OFF"] => :event(:water_off)

@@ -1,4 +1,5 @@
 // The text of each reply, without its last newline.
+import ./estimate { Estimate }
 import ./machine { Machine }
 import ./record { Record, Verdict }
 import ./state { Whereabouts }
@@ -13,6 +14,13 @@ pub fn status(machine: Machine) -> Text {
     + " belt_mm_s={pace.speed} limited_by={pace.limit?.name else "none"}"
     + " sprays={on_off(machine.is_spraying(pace.speed))} supply={on_off(machine.has_supply)}"
     + " water_used_ml={used.ml} detergent_used_mg={used.detergent}"
+}
+
+pub fn forecast(estimate: Estimate) -> Text {
+  assumptions = estimate.assumptions.map(assumption => assumption.name).join(",")
+  "OK racks={estimate.racks} seconds={estimate.clear_at - estimate.made_at}"
+    + " clear_at={estimate.clear_at}"
+    + " assuming={if assumptions.is_empty() { "nothing" } else { assumptions }}"
 }
 
 pub fn whereabouts(place: Whereabouts) -> Text {

@@ -1,8 +1,10 @@
 // Handles one connection: it reads each line, carries out its command, and sends the reply.
+import cores
 import net
 import shared_state
 import tasks
 import server/listener
+import ./estimate
 import ./protocol { Command }
 import ./replies
 import ./state { Shared }
@@ -11,6 +13,7 @@ const max_line_size = 256
 
 pub const options: listener.Options = listener.Options {
   files_per_connection: 0,
+  memory_per_connection: 1 << 20,  // An estimate copies the pile.
   shutdown_timeout: 4s,
   limits: tasks.Limits { cpu: :per_slice(10s), memory: 16 << 20 },
 }
@@ -41,6 +44,11 @@ fn run_command(command: Command) -> Text {
     }
     :tanks => shared_state.read(Shared, state => replies.tank_list(state.machine.tanks))
     :status => shared_state.read(Shared, state => replies.status(state.machine))
+    :estimate => {
+      // A long pile takes a while to simulate, so that's done on another thread.
+      machine = shared_state.read(Shared, state => state.machine)
+      replies.forecast(cores.compute(() => estimate.of(machine)) else return "ERR busy")
+    }
     :event(event) => {
       shared_state.change(Shared, (state, _) => state.handle(event))
       "OK"

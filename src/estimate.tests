@@ -1,0 +1,34 @@
+import ./rack { Load, SoilGrams }
+
+fn machine_with(racks: Int, soil_grams: SoilGrams) -> Machine {
+  var machine = Machine()
+  for i in 0..racks {
+    machine.feed(Load { name: "r{i}", plates: 6, soil_grams, celsius: 30 })
+  }
+
+  machine
+}
+
+expect of(Machine()) == Estimate { racks: 0, made_at: 0, clear_at: 0, assumptions: [] }
+
+// The first rack takes 94 seconds at top speed, and another follows every 20.
+expect of(machine_with(10, 10)).clear_at == 94 + 9 * 20
+
+test "the estimate holds all the way through a pile that needs dumps" {
+  var machine = machine_with(12, 400)
+  clear_at = of(machine).clear_at
+  while not machine.conveyor.racks.is_empty() {
+    if machine.now % 50 == 0 { expect of(machine).clear_at == clear_at }
+    _ = machine.tick()
+  }
+
+  expect machine.now == clear_at and machine.tanks.wash.dumps > 1
+}
+
+test "a held machine's estimate says what has to be put right" {
+  var machine = machine_with(10, 10)
+  machine.handle(:exit_blocked)
+  machine.handle(:water_off)
+  expect of(machine)
+    == Estimate { racks: 10, made_at: 0, clear_at: 274, assumptions: [:exit_clear, :water_on] }
+}
