@@ -1,0 +1,100 @@
+// An inspector watches random banquets with a stopwatch and a thermometer of its own, and checks
+// the rules in NOTES.md every second. Its numbers come from README.md, and not from the code.
+import ./estimate
+import ./machine { Event, Machine }
+import ./rack { Celsius, Load, Name, Plates, SoilGrams }
+import ./record { Record }
+import ./tank { Tank }
+
+type RackCount = Int where 1 <= it <= 6
+type Seconds = Int where 1 <= it <= 300
+type Step = feed(RackCount, Plates, SoilGrams, Celsius) | happen(Event) | wait(Seconds)
+
+// What the inspector has seen of a rack that hasn't come out yet.
+type Notes { name: Name, wash_seconds: Int = 0, rinse_seconds: Int = 0, was_run_out: Bool = false }
+
+type Inspector {
+  machine: Machine = Machine(),
+  racks: List<Notes> = [],
+  racks_fed: Int = 0,
+  is_exit_blocked: Bool = false,
+}
+
+fn Inspector.take_step(edit self, step: Step) {
+  match step {
+    :feed(count, plates, soil_grams, celsius) => for _ in 0..count {
+      name: Name = "r{@racks_fed}"
+      @machine.feed(Load { name, plates, soil_grams, celsius })
+      @racks.push(Notes { name })
+      @racks_fed += 1
+    }
+    :happen(event) => {
+      @machine.handle(event)
+      match event {
+        :exit_blocked => @is_exit_blocked = true
+        :exit_cleared => @is_exit_blocked = false
+        :run_out => for i in 0..@machine.conveyor.slots.size { @racks[i].was_run_out = true }
+        :water_off | :water_on => {}
+      }
+    }
+    :wait(seconds) => for _ in 0..seconds { @watch_one_second() }
+  }
+}
+
+fn is_at_least(tank: Tank, celsius: Int) -> Bool {
+  tank.water.ml > 0 and tank.water.heat >= tank.water.ml * celsius * 1000
+}
+
+fn Inspector.watch_one_second(edit self) {
+  before = copy @machine.conveyor.slots
+  tanks = copy @machine.tanks
+  record = @machine.tick()
+  after = copy @machine.conveyor.slots
+
+  has_moved = record is not none or after != before
+  expect not (has_moved and @is_exit_blocked)
+  for i, slot in before {
+    edit notes = @racks[i]
+    if not has_moved or notes.was_run_out { continue }
+    if 600 <= slot.position_mm < 1600 and is_at_least(tanks.wash, 60) { notes.wash_seconds += 1 }
+    if slot.position_mm >= 2100 and is_at_least(tanks.final_rinse, 82) { notes.rinse_seconds += 1 }
+  }
+
+  for tank in @machine.tanks.all() {
+    expect not (tank.is_heating and tank.water.ml < tank.zone.full_ml / 2)
+    expect not (tank.is_draining and not after.is_empty())
+    expect not is_at_least(tank, 87)
+  }
+
+  if record is some(finished) { check_record(finished, @racks.remove(0)) }
+}
+
+fn check_record(record: Record, notes: Notes) {
+  expect record.rack.load.name == notes.name
+  expect record.rack.treatment.wash_seconds == notes.wash_seconds
+  expect record.rack.treatment.rinse_seconds == notes.rinse_seconds
+
+  was_fully_treated = notes.wash_seconds >= 40 and notes.rinse_seconds >= 10
+  expect (record.verdict is :undertreated(_)) == not was_fully_treated
+
+  // The controller never shortchanges a rack by itself.
+  expect was_fully_treated or notes.was_run_out
+}
+
+test "every rule holds through any banquet, which ends when it was estimated to" (
+  steps: List<Step>,
+) {
+  set_time_limit(120s)
+  var inspector = Inspector {}
+  for step in steps { inspector.take_step(step) }
+
+  clear_at = estimate.of(inspector.machine).clear_at
+  inspector.take_step(:happen(:exit_cleared))
+  inspector.take_step(:happen(:water_on))
+  while not inspector.racks.is_empty() {
+    expect inspector.machine.now < clear_at
+    inspector.watch_one_second()
+  }
+
+  expect inspector.machine.now == clear_at and inspector.machine.conveyor.racks.is_empty()
+}
