@@ -22,3 +22,16 @@ test "the oldest record is forgotten first, which frees its name" {
   expect state.feed(load("r0")) == 0
   expect state.feed(load(each("r1", "r2"))) fails :name_taken
 }
+
+test "the latest 100,000 records are kept" {
+  set_time_limit(120s)
+  var state = State {}
+  for i in 0..=100_000 {
+    _ = state.feed(Load { name: "r{i}", plates: 6, soil_grams: 10, celsius: 30 })
+    state.run(20)
+  }
+
+  state.run(600)
+  expect state.locate("r0") is none
+  expect state.locate("r1") is some(:finished(_)) and state.locate("r100000") is some(:finished(_))
+}

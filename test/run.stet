@@ -1,20 +1,73 @@
-// Tries the built server, for what a simulation can't show: real sockets, time and memory.
+// Washes the largest pile that the built server takes, while a hundred clients poll it.
 import exec
 import net
 import settings
+import streams
+import tasks
 import unix
+
+const max_racks = 1000
+
+type Client { socket: net.Conn, lines: streams.LineReader = streams.LineReader.new(1000) }
+
+fn connect(port: net.Port) -> Client { Client { socket: net.connect("127.0.0.1", port) } }
+
+// Sends a line, and returns the reply's first line, which has to begin with `expected`.
+fn Client.ask(edit self, line: Str, expected: Str) -> Text {
+  @socket.add("{line}\n".bytes)
+  if not @socket.next_line(edit @lines) { panic("no reply to {line}") }
+  reply = @lines.line().utf8_lossy()
+  if not reply.starts_with(expected) { panic("the reply to {line} was {reply}") }
+  reply
+}
+
+fn number(reply: Str, key: Str) -> Int {
+  value = reply.words().filter_map(word => word.strip_prefix("{key}=")?.to_int()).first()
+  value else panic("no {key} in {reply}")
+}
+
+fn longest_name(i: Int) -> Text { i.zero_pad(64) }
+
+fn wash_largest_pile(port: net.Port) {
+  var kitchen = connect(port)
+  _ = kitchen.ask("EXIT BLOCKED", "OK")
+  for i in 0..max_racks {
+    _ = kitchen.ask("FEED {longest_name(i)} 20 20 20", "OK ahead={i}")
+  }
+
+  _ = kitchen.ask("FEED extra 20 20 20", "ERR pile_full")
+  _ = kitchen.ask("EXIT CLEAR", "OK")
+  clear_at = number(kitchen.ask("ESTIMATE", "OK racks="), "clear_at")
+
+  _ = tasks.map_index(100, _ => {
+    var poller = connect(port)
+    estimate = poller.ask("ESTIMATE", "OK racks=")
+    if number(estimate, "clear_at") != clear_at { panic("the estimate changed to {estimate}") }
+    while number(poller.ask("STATUS", "OK now="), "now") < clear_at { _ = tasks.sleep(200ms) }
+  })
+
+  // The first connection may have been idle for long enough to be closed.
+  var reader = connect(port), left_at = 0
+  for i in 0..max_racks {
+    record = reader.ask("RACK {longest_name(i)}", "OK state=finished verdict=clean ")
+    if number(record, "left_at") <= left_at { panic("rack {i} came out too soon") }
+    left_at = number(record, "left_at")
+  }
+
+  if left_at != clear_at {
+    panic("the pile was cleared at {left_at}, and not at {clear_at}")
+  }
+}
 
 fn main() {
   program = Env.get("PROGRAM") else panic("PROGRAM isn't set")
   port = settings.port("PORT") else panic("PORT isn't set")
-  command = exec.any_program(program, ["--listen", "127.0.0.1:{port}"])
+  command = exec.any_program(program, ["--listen", "127.0.0.1:{port}", "--speed", "1000"])
   :started(server) = exec.start(command, exec.Start { output: :pipe, error: :inherit })
     else panic("the server didn't start")
   if Exec.stream(server, :output)?.next() is none { panic("the server didn't start") }
 
-  client = net.connect("127.0.0.1", port)
-  client.add("TANKS\n".bytes)
-  if not (client.next() else []).starts_with("OK 4\n") { panic("no tanks") }
+  wash_largest_pile(port)
 
   // On Windows, :term is a kill.
   stopped = exec.stop(server, :term, 10s)
