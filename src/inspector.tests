@@ -81,10 +81,7 @@ fn check_record(record: Record, notes: Notes) {
   expect was_fully_treated or notes.was_run_out
 }
 
-test "every rule holds through any banquet, which ends when it was estimated to" (
-  steps: List<Step>,
-) {
-  set_time_limit(120s)
+fn inspect(steps: [Step]) {
   var inspector = Inspector {}
   for step in steps { inspector.take_step(step) }
 
@@ -97,4 +94,17 @@ test "every rule holds through any banquet, which ends when it was estimated to"
   }
 
   expect inspector.machine.now == clear_at and inspector.machine.conveyor.racks.is_empty()
+}
+
+test "every rule holds through any banquet, which ends when estimated" (steps: List<Step>) {
+  set_time_limit(120s)
+  inspect(steps)
+}
+
+// Random banquets are mostly too short to exhaust the heaters.
+test "every rule holds through a long banquet of extreme racks" {
+  plates: Plates = each(1, 20)
+  soil_grams: SoilGrams = each(0, 50, 500)
+  celsius: Celsius = each(0, 60)
+  inspect(List.filled(10, Step.feed(6, plates, soil_grams, celsius)))
 }
