@@ -17,3 +17,18 @@
 5. Used water never gets into the final rinse. Tanks overflow only toward the entrance.
 6. No water, heat, soil or detergent appears from nowhere, or vanishes.
 7. If nobody interferes, the pile is cleared when the estimate said it would be.
+
+## Other rules that a user would notice
+- The machine starts full, hot and dosed. The water and detergent for that count as used.
+- The belt runs at up to 25 mm a second, which is a rack every 20 seconds. It slows as far as 8 when
+  a tank is cool or dirty. It stops while a tank is too cold, is less than three quarters full or is
+  being drained, or while the wash lacks detergent.
+- The sprays stop whenever the belt does, and that time doesn't count toward a rack's treatment.
+- The soil limits are 20,000 ppm in the prewash, 5,000 in the wash and 500 in the power rinse. Once
+  a tank is over its limit, no rack goes in until the tunnel has emptied. Then, or after a minute
+  with no racks, each tank that's over half of its limit is dumped. No dump begins while the water
+  is off.
+- The wash is dosed to 1,500 ppm of detergent, plus a quarter of its soil.
+- A `RUNOUT` waits for a blocked exit, can't be called off, and does nothing if the tunnel is empty.
+  Racks in the pile wait until it's over.
+- A rack that needs rewashing isn't fed again automatically, and has to be fed under a new name.
