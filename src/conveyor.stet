@@ -56,14 +56,7 @@ pub fn Conveyor.spray(edit self, edit tanks: Tanks) {
     @amount(quantity) + tanks.amount(quantity) == old @amount(quantity) + old tanks.amount(quantity)
   }
 
-  for i, slot in @slots {
-    invariant every quantity: Quantity {
-      @amount(quantity) + tanks.amount(quantity)
-        == old @amount(quantity) + old tanks.amount(quantity)
-    }
-
-    tanks.spray(slot.zone(), edit @racks[i])
-  }
+  for i, slot in @slots { tanks.spray(slot.zone(), edit @racks[i]) }
 }
 
 // Moves the belt for one second, and returns the record of the rack that came out, if one did.
