@@ -31,13 +31,21 @@ pub type Tank {
 }
   // A heater is never on in a tank whose water is too low.
   claim if @is_heating { @water.ml >= @zone.low_ml }
+  claim if @is_heating { @is_half_full() }
+
+// The claims go by this as well as the low mark, so that a slip in the table can't lower the mark.
+pub spec fn Tank.is_half_full(self) -> Bool { 2 * @water.ml >= @zone.full_ml }
 
 // A tank starts full and hot, as it would be when a banquet is about to end.
 pub fn Tank.new(zone: Zone) -> Tank {
   Tank { zone, water: water.fresh(zone.full_ml, zone.setpoint) }
 }
 
-pub fn Tank.is_low(self) -> Bool { @water.ml < @zone.low_ml }
+pub fn Tank.is_low(self) -> Bool {
+  claim result == not @is_half_full()
+
+  @water.ml < @zone.low_ml
+}
 
 // Takes out up to `ml`. Like a float switch, this cuts the heater as soon as the water is too low.
 pub fn Tank.draw(edit self, ml: Amount) -> Water {
@@ -63,6 +71,15 @@ pub fn Tank.tick(edit self, has_supply: Bool, edit meters: Meters) {
     @water.amount(quantity) - meters.balance(quantity)
       == old @water.amount(quantity) - old meters.balance(quantity)
   }
+
+  // The only heat that reaches a tank under half full is what its fresh water brings, at 60 °C.
+  claim if not @is_half_full() {
+    @water.heat - old @water.heat <= 60_000 * max(@water.ml - old @water.ml, 0)
+  }
+
+  // Only the water that goes into the tank is metered in, and there's none without a supply.
+  claim meters.came_in.ml - old meters.came_in.ml == max(@water.ml - old @water.ml, 0)
+  claim has_supply or @water.ml <= old @water.ml
 
   if @is_draining { @drain(edit meters) } else if has_supply { @top_up(edit meters) }
   @cool(edit meters)

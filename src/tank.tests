@@ -10,10 +10,16 @@ test "the thermostat makes up for what the walls lose" {
   expect tank.is_heating
 }
 
-test "the heater is cut as soon as the water drops below the low mark" {
-  var tank = Tank(:wash)
+test "the heater is cut as soon as the tank is less than half full" {
+  (zone, half_ml) = each(
+    (Zone.prewash, 20_000),
+    (Zone.wash, 30_000),
+    (Zone.power_rinse, 20_000),
+    (Zone.final_rinse, 10_000),
+  )
+  var tank = Tank(zone)
   tank.run(1)
-  _ = tank.draw(30_000)
+  _ = tank.draw(half_ml)
   expect tank.is_heating
   _ = tank.draw(1)
   expect not tank.is_heating
