@@ -21,14 +21,16 @@
 ## Other rules that a user would notice
 - The machine starts full, hot and dosed. The water and detergent for that count as used.
 - The belt runs at up to 25 mm a second, which is a rack every 20 seconds. It slows as far as 8 when
-  a tank is cool or dirty. It stops while a tank is too cold, is less than three quarters full or is
-  being drained, or while the wash lacks detergent.
+  a tank is cool, or is over half of its soil limit. It stops while a tank is too cold, is less than
+  three quarters full or is being drained, or while the wash has less than 1,100 ppm of detergent.
+- From the prewash to the final rinse, the tanks are cool below 30, 65, 71 and 85 °C, and too cold
+  below 25, 61, 66 and 83 °C.
 - The sprays stop whenever the belt does, and that time doesn't count toward a rack's treatment.
 - The soil limits are 20,000 ppm in the prewash, 5,000 in the wash and 500 in the power rinse. Once
   a tank is over its limit, no rack goes in until the tunnel has emptied. Then, or after a minute
   with no racks, each tank that's over half of its limit is dumped. No dump begins while the water
   is off.
-- The wash is dosed to 1,500 ppm of detergent, plus a quarter of its soil.
+- The wash is dosed to 1,500 ppm of detergent, plus a quarter of its soil, at up to 3 g a second.
 - A `RUNOUT` waits for a blocked exit, can't be called off, and does nothing if the tunnel is empty.
   Racks in the pile wait until it's over.
 - A rack that needs rewashing isn't fed again automatically, and has to be fed under a new name.

@@ -21,6 +21,7 @@ pub data Slot { position_mm: Int, entered_at: Int }
 // the belt. `slots[i]` is where `racks[i]` is, and the racks that have no slot are the pile.
 pub type Conveyor { pub readonly racks: List<Rack> = [], pub readonly slots: List<Slot> = [] }
   claim @slots.size <= @racks.size
+  claim every slot in @slots { 0 <= slot.position_mm < tunnel_length_mm }
   // No rack overlaps the one ahead of it.
   claim every i in 1..@slots.size {
     @slots[i - 1].position_mm - @slots[i].position_mm >= rack_length_mm
@@ -70,10 +71,23 @@ pub fn Conveyor.advance(edit self, speed: BeltSpeed, now: Int) -> Record? {
     @amount(quantity) + (result?.rack.amount(quantity) else 0) == old @amount(quantity)
   }
 
+  claim has_moved(old @slots, @slots, speed, result is not none)
+
   for edit slot in @slots { slot.position_mm += speed }
 
   if (try @slots.first()).position_mm < tunnel_length_mm { return none }
   Record(@racks.remove(0), @slots.remove(0).entered_at, now)
+}
+
+// Whether each rack in `before` has gone `mm` further, which may have taken the first one out.
+pub spec fn has_moved(before: [Slot], after: [Slot], mm: Int, has_one_left: Bool) -> Bool {
+  gone = Int(has_one_left)
+  has_one_left == (before.size > 0 and before[0].position_mm + mm >= 2350)
+    and after.size >= before.size - gone
+    and every i in gone..before.size {
+      after[i - gone].position_mm == before[i].position_mm + mm
+        and after[i - gone].entered_at == before[i].entered_at
+    }
 }
 
 pub fn Slot.zone(self) -> Zone {

@@ -64,11 +64,21 @@ pub fn Machine.handle(edit self, event: Event) {
 
 // How the belt will run in the next second.
 pub fn Machine.pace(self) -> Pace {
+  claim @has_pace(result)
+
   if @is_exit_blocked { return controller.stopped_by(:exit_blocked) }
   if @conveyor.racks.is_empty() { return controller.stopped_by(:no_racks) }
   if @is_running_out { return Pace { speed: conveyor.top_speed } }
   if @dump_plan.is_due and @conveyor.slots.is_empty() { return controller.stopped_by(:dump) }
   controller.pace(@tanks)
+}
+
+pub spec fn Machine.has_pace(self, pace: Pace) -> Bool {
+  if @is_exit_blocked { return pace.is_stop_for(:exit_blocked) }
+  if @conveyor.racks.is_empty() { return pace.is_stop_for(:no_racks) }
+  if @is_running_out { return pace.speed == 25 and pace.limit is none }
+  if @dump_plan.is_due and @conveyor.slots.is_empty() { return pace.is_stop_for(:dump) }
+  controller.is_right_pace(pace, @tanks)
 }
 
 // The sprays stop with the belt, so that a stop doesn't use up water and heat.
@@ -85,6 +95,11 @@ pub fn Machine.tick(edit self) -> Record? {
   claim match result {
     some(record) => old @conveyor.loads() == [record.rack.load] + @conveyor.loads()
     none => @conveyor.loads() == old @conveyor.loads()
+  }
+
+  // Each rack that's on the belt moves as far as `pace` said, and only leaves at the tunnel's end.
+  claim if (old self).pace() returns pace {
+    conveyor.has_moved(old @conveyor.slots, @conveyor.slots, pace.speed, result is not none)
   }
 
   if @dump_plan.tick(@tanks, @conveyor, @has_supply) { @tanks.dump_where(dumping.is_stale) }

@@ -14,6 +14,8 @@ pub type Tanks {
   pub readonly power_rinse: Tank = Tank(:power_rinse),
   pub readonly final_rinse: Tank = Tank(:final_rinse),
 }
+  claim @prewash.zone is :prewash and @wash.zone is :wash
+  claim @power_rinse.zone is :power_rinse and @final_rinse.zone is :final_rinse
   // Used water never gets into the final rinse.
   claim @final_rinse.water.soil == 0 and @final_rinse.water.detergent == 0
 
@@ -34,6 +36,10 @@ pub spec fn Tanks.amount(self, quantity: Quantity) -> Int {
     + @wash.water.amount(quantity)
     + @power_rinse.water.amount(quantity)
     + @final_rinse.water.amount(quantity)
+}
+
+pub spec fn Tanks.is_draining(self) -> Bool {
+  @prewash.is_draining or @wash.is_draining or @power_rinse.is_draining or @final_rinse.is_draining
 }
 
 // Sprays a rack for one second. The final rinse is used once and runs off into the tank before it,

@@ -64,6 +64,21 @@ fn Water.ppm(self, mg: Amount) -> Amount? {
   if @ml == 0 { none } else { mg * 1000 / @ml }
 }
 
+// What the claims mean by a reading. They don't call the functions above, so a slip there can't
+// change a rule as well.
+pub spec fn Water.is_as_hot_as(self, celsius: Int) -> Bool {
+  @ml > 0 and @heat >= celsius * 1000 * @ml
+}
+
+pub spec fn Water.has_detergent(self, ppm: Int) -> Bool {
+  @ml > 0 and @detergent * 1000 >= ppm * @ml
+}
+
+// A reading is in whole ppm, rounded down.
+pub spec fn Water.has_soil_over(self, ppm: Int) -> Bool {
+  @ml > 0 and @soil * 1000 >= (ppm + 1) * @ml
+}
+
 expect fresh(500, 60 * degree).temperature() == 60_000
 expect Water { ml: 2000, soil: 300 }.soil_ppm() == 150
 expect Water {}.temperature() is none
