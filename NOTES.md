@@ -29,7 +29,7 @@
 - The soil limits are 20,000 ppm in the prewash, 5,000 in the wash and 500 in the power rinse. Once
   a tank is over its limit, no rack goes in until the tunnel has emptied. Then, or after a minute
   with no racks, each tank that's over half of its limit is dumped. No dump begins while the water
-  is off.
+  is off, or while there's a rack in the tunnel.
 - The wash is dosed to 1,500 ppm of detergent, plus a quarter of its soil, at up to 3 g a second.
 - A `RUNOUT` waits for a blocked exit, can't be called off, and does nothing if the tunnel is empty.
   Racks in the pile wait until it's over.

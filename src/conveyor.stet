@@ -57,6 +57,11 @@ pub fn Conveyor.spray(edit self, edit tanks: Tanks) {
     @amount(quantity) + tanks.amount(quantity) == old @amount(quantity) + old tanks.amount(quantity)
   }
 
+  claim every zone: Zone {
+    tanks.at(zone).dumps == old tanks.at(zone).dumps
+      and tanks.at(zone).is_draining == old tanks.at(zone).is_draining
+  }
+
   for i, slot in @slots { tanks.spray(slot.zone(), edit @racks[i]) }
 }
 
@@ -72,6 +77,7 @@ pub fn Conveyor.advance(edit self, speed: BeltSpeed, now: Int) -> Record? {
   }
 
   claim has_moved(old @slots, @slots, speed, result is not none)
+  claim @slots.size + Int(result is not none) == old @slots.size
 
   for edit slot in @slots { slot.position_mm += speed }
 

@@ -4,13 +4,14 @@ import ./controller
 import ./conveyor { Conveyor }
 import ./tank { Tank }
 import ./tanks { Tanks }
+import ./water { Amount }
 
 const lull_seconds = 60
 
 pub type DumpPlan {
   // While a dump is due, no rack goes in, so that the tunnel empties.
   pub readonly is_due: Bool = false,
-  idle_seconds: Int = 0,
+  pub readonly idle_seconds: Amount = 0,  // since there was last a rack in the machine
 }
 
 pub fn DumpPlan.new() -> DumpPlan { DumpPlan {} }
@@ -19,6 +20,10 @@ pub fn DumpPlan.new() -> DumpPlan { DumpPlan {} }
 pub fn DumpPlan.tick(edit self, tanks: Tanks, conveyor: Conveyor, has_supply: Bool) -> Bool {
   // A dump never begins while a rack is in the tunnel, or when the tank couldn't be refilled.
   claim if result { conveyor.slots.is_empty() and has_supply }
+
+  claim result == (old self).is_time_to_dump(tanks, conveyor, has_supply)
+  claim @is_due == ((old @is_due or is_any_over_limit(tanks)) and not result)
+  claim @idle_seconds == if conveyor.racks.is_empty() { old @idle_seconds + 1 } else { 0 }
 
   @idle_seconds = if conveyor.racks.is_empty() { @idle_seconds + 1 } else { 0 }
   if tanks.all().any(tank => is_spent(tank)) { @is_due = true }
@@ -29,11 +34,43 @@ pub fn DumpPlan.tick(edit self, tanks: Tanks, conveyor: Conveyor, has_supply: Bo
 }
 
 // Stale water is dirty enough to slow the belt, and spent water is over its limit.
-pub fn is_stale(tank: Tank) -> Bool { is_dirtier_than(tank, 50) }
+pub fn is_stale(tank: Tank) -> Bool {
+  claim result == controller.is_dirty(tank)
+
+  is_dirtier_than(tank, 50)
+}
+
 fn is_spent(tank: Tank) -> Bool { is_dirtier_than(tank, 100) }
 
 fn is_dirtier_than(tank: Tank, percent_of_limit: Int) -> Bool {
   limit = controller.soil_limit_ppm(tank.zone) else return false
   ppm = tank.water.soil_ppm() else return false
   ppm * 100 > limit * percent_of_limit
+}
+
+// ## The rules for dumps
+// These repeat the numbers in NOTES.md on purpose, so that a slip in the code above is caught.
+
+pub spec fn is_any_over_limit(tanks: Tanks) -> Bool {
+  tanks.prewash.water.has_soil_over(20_000)
+    or tanks.wash.water.has_soil_over(5000)
+    or tanks.power_rinse.water.has_soil_over(500)
+}
+
+pub spec fn DumpPlan.is_time_to_dump(
+  self,
+  tanks: Tanks,
+  conveyor: Conveyor,
+  has_supply: Bool,
+) -> Bool {
+  is_lull = conveyor.racks.is_empty() and @idle_seconds + 1 >= 60
+  conveyor.slots.is_empty() and has_supply and (@is_due or is_any_over_limit(tanks) or is_lull)
+}
+
+// Whether a second left this tank dumped if it's time and it's over half of its limit, and
+// otherwise didn't open its drain. A dump that has begun goes on until the tank is empty.
+pub spec fn is_dumped_rightly(before: Tank, after: Tank, is_time: Bool) -> Bool {
+  begins = is_time and controller.is_dirty(before) and not before.is_draining
+  after.dumps == before.dumps + Int(begins)
+    and after.is_draining == ((begins or before.is_draining) and after.water.ml > 0)
 }

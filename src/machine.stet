@@ -6,6 +6,7 @@ import ./dumping { DumpPlan }
 import ./meters { Meters }
 import ./rack { Load, Rack }
 import ./record { Record }
+import ./tank { Zone }
 import ./tanks { Tanks }
 import ./water { Quantity }
 
@@ -23,6 +24,8 @@ pub type Machine {
   claim every quantity: Quantity {
     @tanks.amount(quantity) + @conveyor.amount(quantity) == @meters.balance(quantity)
   }
+  // No tank is ever drained while there's a rack in the tunnel.
+  claim if @tanks.is_draining() { @conveyor.slots.is_empty() }
 
 // A new machine is ready to wash.
 pub fn Machine.new() -> Machine {
@@ -102,9 +105,27 @@ pub fn Machine.tick(edit self) -> Record? {
     conveyor.has_moved(old @conveyor.slots, @conveyor.slots, pace.speed, result is not none)
   }
 
+  // Each tank is dumped just when NOTES.md says.
+  spec is_time = (old @dump_plan).is_time_to_dump(old @tanks, old @conveyor, old @has_supply)
+  claim every zone: Zone {
+    dumping.is_dumped_rightly(old @tanks.at(zone), @tanks.at(zone), is_time)
+  }
+
+  claim @dump_plan.idle_seconds
+    == if (old @conveyor.racks).is_empty() { old @dump_plan.idle_seconds + 1 } else { 0 }
+
+  // Once a tank is over its limit, no rack goes in until the tunnel has emptied.
+  spec is_over_limit = dumping.is_any_over_limit(old @tanks)
+  claim @dump_plan.is_due == ((old @dump_plan.is_due or is_over_limit) and not is_time)
+  claim if is_over_limit or @dump_plan.is_due {
+    @conveyor.slots.size + Int(result is not none) == old @conveyor.slots.size
+  }
+
   if @dump_plan.tick(@tanks, @conveyor, @has_supply) { @tanks.dump_where(dumping.is_stale) }
+  prove if is_over_limit { @dump_plan.is_due or @tanks.is_draining() }
 
   speed = @pace().speed
+  prove if @tanks.is_draining() { not @is_spraying(speed) }
   if @is_spraying(speed) {
     if not @dump_plan.is_due { @conveyor.admit(@now) }
     @conveyor.spray(edit @tanks)

@@ -134,6 +134,49 @@ test "spent water is dumped in a rush, once the tunnel has emptied" {
   expect machine.run_until_clear().count(record => record.verdict is :clean) == waiting
 }
 
+// A machine in which just this tank is dirty, with a little over `ppm` of soil.
+fn machine_with_soil(zone: Zone, ppm: Int) -> Machine {
+  var tanks = Machine().tanks, meters = Meters {}
+  while tanks.all()[Int(zone)].water.soil_ppm() is some(reading) and reading <= ppm {
+    var rack = Rack(Load { name: "dirt", plates: 1, soil_grams: ppm / 40, celsius: 60 }, 0)
+    tanks.spray(zone, edit rack)
+    tanks.tick(has_supply: true, edit meters)
+  }
+
+  Machine { tanks, meters: Meters { came_in: tanks.contents() } }
+}
+
+fn Machine.dumps(self) -> List<Int> { @tanks.all().map(tank => tank.dumps) }
+
+fn only(zone: Zone) -> List<Int> { Zone.all.map(other => Int(other == zone)) }
+
+test "any tank that's over its limit is dumped before a rack goes in, once there's water" {
+  (zone, limit) = each((Zone.prewash, 20_000), (Zone.wash, 5000), (Zone.power_rinse, 500))
+  var machine = machine_with_soil(zone, limit)
+  machine.handle(:water_off)
+  machine.feed_racks(1)
+  _ = machine.run(300)
+  expect machine.dumps() == [0, 0, 0, 0] and machine.conveyor.slots.is_empty()
+
+  machine.handle(:water_on)
+  _ = machine.run(1)
+  expect machine.dumps() == only(zone) and machine.conveyor.slots.is_empty()
+  expect machine.run_until_clear().map(record => record.verdict) == [:clean]
+}
+
+test "any tank that's over half of its limit is dumped after a quiet minute" {
+  (zone, half) = each((Zone.prewash, 10_000), (Zone.wash, 2500), (Zone.power_rinse, 250))
+  var machine = machine_with_soil(zone, half)
+  _ = machine.run(59)
+  expect machine.dumps() == [0, 0, 0, 0]
+
+  _ = machine.run(1)
+  expect machine.dumps() == only(zone)
+
+  _ = machine.run(600)
+  expect machine.dumps() == only(zone) and machine.tanks.contents().soil == 0
+}
+
 test "without fresh water the belt stops, and its racks are finished when the water is back" {
   var machine = Machine()
   machine.feed_racks(8)

@@ -38,6 +38,15 @@ pub spec fn Tanks.amount(self, quantity: Quantity) -> Int {
     + @final_rinse.water.amount(quantity)
 }
 
+pub spec fn Tanks.at(self, zone: Zone) -> Tank {
+  match zone {
+    :prewash => @prewash
+    :wash => @wash
+    :power_rinse => @power_rinse
+    :final_rinse => @final_rinse
+  }
+}
+
 pub spec fn Tanks.is_draining(self) -> Bool {
   @prewash.is_draining or @wash.is_draining or @power_rinse.is_draining or @final_rinse.is_draining
 }
@@ -85,6 +94,12 @@ pub fn Tanks.tick(edit self, has_supply: Bool, edit meters: Meters) {
   claim every quantity: Quantity {
     @amount(quantity) - meters.balance(quantity)
       == old @amount(quantity) - old meters.balance(quantity)
+  }
+
+  // No dump begins here, and one that has begun goes on until its tank is empty.
+  claim every zone: Zone {
+    @at(zone).dumps == old @at(zone).dumps
+      and @at(zone).is_draining == (old @at(zone).is_draining and @at(zone).water.ml > 0)
   }
 
   @overflow(edit meters)
