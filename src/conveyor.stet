@@ -3,6 +3,7 @@ import ./rack { Load, Name, Rack }
 import ./record { Record }
 import ./tank { Zone }
 import ./tanks { Tanks }
+import ./treatment
 import ./water { Quantity }
 
 const rack_length_mm = 500
@@ -22,6 +23,8 @@ pub data Slot { position_mm: Int, entered_at: Int }
 pub type Conveyor { pub readonly racks: List<Rack> = [], pub readonly slots: List<Slot> = [] }
   claim @slots.size <= @racks.size
   claim every slot in @slots { 0 <= slot.position_mm < tunnel_length_mm }
+  // A rack has no treatment to its name until it's on the belt.
+  claim every i in @slots.size..@racks.size { @racks[i].treatment.is_blank() }
   // No rack overlaps the one ahead of it.
   claim every i in 1..@slots.size {
     @slots[i - 1].position_mm - @slots[i].position_mm >= rack_length_mm
@@ -41,7 +44,11 @@ pub spec fn Conveyor.amount(self, quantity: Quantity) -> Int {
   @racks.sum(rack => rack.amount(quantity))
 }
 
-pub fn Conveyor.feed(edit self, take rack: Rack) { @racks.push(rack) }
+pub fn Conveyor.feed(edit self, take rack: Rack) {
+  proved require rack.treatment.is_blank()
+
+  @racks.push(rack)
+}
 
 // Puts the pile's first rack on the belt, if there's room for it.
 pub fn Conveyor.admit(edit self, now: Int) {
@@ -52,6 +59,9 @@ pub fn Conveyor.admit(edit self, now: Int) {
 
 // Sprays each rack on the belt for one second.
 pub fn Conveyor.spray(edit self, edit tanks: Tanks) {
+  proved require tanks.are_ready()
+
+  claim is_sprayed_once(old self, @racks, old tanks)
   claim @loads() == old @loads()
   claim every quantity: Quantity {
     @amount(quantity) + tanks.amount(quantity) == old @amount(quantity) + old tanks.amount(quantity)
@@ -62,7 +72,54 @@ pub fn Conveyor.spray(edit self, edit tanks: Tanks) {
       and tanks.at(zone).is_draining == old tanks.at(zone).is_draining
   }
 
-  for i, slot in @slots { tanks.spray(slot.zone(), edit @racks[i]) }
+  for i, slot in @slots {
+    invariant @racks.size == old @racks.size
+    invariant every j in i..@racks.size { @racks[j] == old @racks[j] }
+    invariant every j in 0..i {
+      zone = zone_at(@slots[j].position_mm)
+      treatment.counts_one_second(
+        old @racks[j].treatment,
+        @racks[j].treatment,
+        zone,
+        old tanks.at(zone).water,
+      )
+    }
+
+    invariant if i == 0 { tanks == old tanks }
+    invariant if i > 0 and @slots[i - 1].position_mm >= 1600 { tanks.wash == old tanks.wash }
+    invariant if i > 0 and @slots[i - 1].position_mm >= 1100 {
+      tanks.wash.water.is_as_hot_as(60) and tanks.wash.water.has_detergent(1000)
+    }
+
+    tanks.spray(slot.zone(), edit @racks[i])
+  }
+}
+
+// Whether `racks` are those of `before`, once each that's on the belt has had one second under the
+// water of the zone that it's in. The others have had nothing.
+pub spec fn is_sprayed_once(before: Conveyor, racks: [Rack], tanks: Tanks) -> Bool {
+  racks.size == before.racks.size and every i in 0..racks.size {
+    (was, now) = (before.racks[i].treatment, racks[i].treatment)
+    if i < before.slots.size {
+      zone = zone_at(before.slots[i].position_mm)
+      treatment.counts_one_second(was, now, zone, tanks.at(zone).water)
+    } else {
+      now == was
+    }
+  }
+}
+
+// This repeats the zones' lengths on purpose.
+pub spec fn zone_at(mm: Int) -> Zone {
+  if mm < 600 {
+    :prewash
+  } else if mm < 1600 {
+    :wash
+  } else if mm < 2100 {
+    :power_rinse
+  } else {
+    :final_rinse
+  }
 }
 
 // Moves the belt for one second, and returns the record of the rack that came out, if one did.
@@ -97,5 +154,7 @@ pub spec fn has_moved(before: [Slot], after: [Slot], mm: Int, has_one_left: Bool
 }
 
 pub fn Slot.zone(self) -> Zone {
+  claim result == zone_at(@position_mm)
+
   Zone.all.first_where(zone => @position_mm < zone.end_mm) else panic("the rack is in the tunnel")
 }

@@ -105,6 +105,17 @@ pub fn Machine.tick(edit self) -> Record? {
     conveyor.has_moved(old @conveyor.slots, @conveyor.slots, pace.speed, result is not none)
   }
 
+  // Each rack on the belt gets one second from its own zone if the sprays are on, and otherwise
+  // no rack's record changes.
+  claim if (old self).pace() returns pace {
+    racks = with_finished(result, @conveyor.racks)
+    if pace.speed > 0 and not old @is_running_out {
+      conveyor.is_sprayed_once(old @conveyor, racks, old @tanks)
+    } else {
+      racks.map(rack => rack.treatment) == (old @conveyor.racks).map(rack => rack.treatment)
+    }
+  }
+
   // Each tank is dumped just when NOTES.md says.
   spec is_time = (old @dump_plan).is_time_to_dump(old @tanks, old @conveyor, old @has_supply)
   claim every zone: Zone {
@@ -140,4 +151,9 @@ pub fn Machine.tick(edit self) -> Record? {
   @meters.went_out.add(record.rack.contents())
   if @conveyor.slots.is_empty() { @is_running_out = false }
   record
+}
+
+// The racks that are in the machine, and before them the one that just came out, if one did.
+spec fn with_finished(finished: Record?, racks: [Rack]) -> [Rack] {
+  if finished is some(record) { [record.rack] + racks } else { racks }
 }

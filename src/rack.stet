@@ -28,6 +28,7 @@ pub type Rack {
   stuck_soil: Amount,  // mg
   film: Water = Water {},
 }
+  claim @film.ml <= film_ml
 
 pub fn Rack.new(load: Load, now: Int) -> Rack {
   heat = load.equivalent_ml() * load.celsius * degree
@@ -55,6 +56,7 @@ pub spec fn Rack.amount(self, quantity: Quantity) -> Int {
 pub fn Rack.spray(edit self, zone: Zone, edit spray: Water) {
   // The treatment goes by the water as it reaches the rack.
   claim treatment.counts_one_second(old @treatment, @treatment, zone, old spray)
+  claim spray.ml <= old spray.ml + film_ml
 
   @treatment.note(zone, spray)
 

@@ -2,6 +2,7 @@
 import ./meters { Meters }
 import ./rack { Rack }
 import ./tank { Tank, Zone }
+import ./treatment
 import ./water { Amount, Quantity, Water }
 
 // How much water reaches a rack in a second.
@@ -51,12 +52,31 @@ pub spec fn Tanks.is_draining(self) -> Bool {
   @prewash.is_draining or @wash.is_draining or @power_rinse.is_draining or @final_rinse.is_draining
 }
 
+// Whether the water is good enough to count for every rack that it meets in the next second.
+pub spec fn Tanks.are_ready(self) -> Bool {
+  has_margin(@wash.water) and @final_rinse.water.is_as_hot_as(82)
+}
+
+spec fn has_margin(wash: Water) -> Bool {
+  wash.ml >= 45_000 and wash.is_as_hot_as(61) and wash.has_detergent(1100)
+}
+
 // Sprays a rack for one second. The final rinse is used once and runs off into the tank before it,
 // while the other zones pump their own water around.
 pub fn Tanks.spray(edit self, zone: Zone, edit rack: Rack) {
   claim every quantity: Quantity {
     @amount(quantity) + rack.amount(quantity) == old @amount(quantity) + old rack.amount(quantity)
   }
+
+  // The second counts toward the rack's treatment only if this zone's own water was good enough.
+  claim treatment.counts_one_second(old rack.treatment, rack.treatment, zone, old @at(zone).water)
+
+  // Two racks fit in the wash, and the first can't spoil the water for the second.
+  claim if has_margin(old @wash.water) {
+    @wash.water.is_as_hot_as(60) and @wash.water.has_detergent(1000)
+  }
+
+  claim zone is :wash or @wash == old @wash
 
   match zone {
     :prewash => recirculate(edit @prewash, edit rack)

@@ -36,7 +36,7 @@ pub fn Treatment.note(edit self, zone: Zone, spray: Water) {
 }
 
 // A second of washing needs the wash zone's spray, at 60 °C and with 1 mg of detergent in each ml.
-// A second of final rinse below 82 °C is never forgotten.
+// The coldest second of final rinse is never forgotten, and nor is one below 82 °C.
 pub spec fn counts_one_second(
   before: Treatment,
   after: Treatment,
@@ -52,9 +52,20 @@ pub spec fn counts_one_second(
   after.wash_seconds == before.wash_seconds + Int(is_wash)
     and after.rinse_seconds == before.rinse_seconds + Int(is_rinse)
     and after.had_cold_rinse() == (before.had_cold_rinse() or is_cold_rinse)
+    and if is_rinse {
+      temperature = spray.heat / spray.ml
+      after.coldest_rinse is some(coldest)
+        and coldest == min(before.coldest_rinse else temperature, temperature)
+    } else {
+      after.coldest_rinse == before.coldest_rinse
+    }
 }
 
-spec fn Treatment.had_cold_rinse(self) -> Bool {
+pub spec fn Treatment.is_blank(self) -> Bool {
+  @wash_seconds == 0 and @rinse_seconds == 0 and @coldest_rinse is none
+}
+
+pub spec fn Treatment.had_cold_rinse(self) -> Bool {
   @coldest_rinse is some(coldest) and coldest < 82_000
 }
 

@@ -36,6 +36,13 @@ pub fn Water.add(edit self, other: Water) {
 
 // Takes out `ml`, or all the water if there's less, with its share of all that the water carries.
 pub fn Water.draw(edit self, ml: Amount) -> Water {
+  // What's drawn is as hot as the water was, and as soapy.
+  claim if ml > 0 and old @ml > 0 {
+    result.ml > 0
+      and result.heat / result.ml == old @heat / old @ml
+      and (result.detergent >= result.ml) == (old @detergent >= old @ml)
+  }
+
   if ml >= @ml { return replace(edit self, Water {}) }
 
   drawn = Water {
