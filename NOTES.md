@@ -17,6 +17,7 @@
 5. Used water never gets into the final rinse. Tanks overflow only toward the entrance.
 6. No water, heat, soil or detergent appears from nowhere, or vanishes.
 7. If nobody interferes, the pile is cleared when the estimate said it would be.
+8. Only a `RUNOUT` cuts a rack's treatment short.
 
 ## Other rules that a user would notice
 - The machine starts full, hot and dosed. The water and detergent for that count as used.

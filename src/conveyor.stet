@@ -44,6 +44,18 @@ pub spec fn Conveyor.amount(self, quantity: Quantity) -> Int {
   @racks.sum(rack => rack.amount(quantity))
 }
 
+// Whether each rack on the belt has had all that it would have had at top speed, by the time that
+// it's `lead_mm` further on. A rack's first second in a zone may begin up to 24 mm inside it.
+pub spec fn Conveyor.is_on_track(self, lead_mm: Int) -> Bool {
+  every i in 0..@slots.size {
+    mm = @slots[i].position_mm + lead_mm
+    given = @racks[i].treatment
+    25 * given.wash_seconds >= min(mm, 1600) - 624
+      and 25 * given.rinse_seconds >= min(mm, 2350) - 2124
+      and not given.had_cold_rinse()
+  }
+}
+
 pub fn Conveyor.feed(edit self, take rack: Rack) {
   proved require rack.treatment.is_blank()
 
@@ -62,6 +74,7 @@ pub fn Conveyor.spray(edit self, edit tanks: Tanks) {
   proved require tanks.are_ready()
 
   claim is_sprayed_once(old self, @racks, old tanks)
+  claim if (old self).is_on_track(0) { @is_on_track(25) }
   claim @loads() == old @loads()
   claim every quantity: Quantity {
     @amount(quantity) + tanks.amount(quantity) == old @amount(quantity) + old tanks.amount(quantity)
@@ -135,6 +148,9 @@ pub fn Conveyor.advance(edit self, speed: BeltSpeed, now: Int) -> Record? {
 
   claim has_moved(old @slots, @slots, speed, result is not none)
   claim @slots.size + Int(result is not none) == old @slots.size
+  claim if (old self).is_on_track(25) {
+    @is_on_track(0) and if result is some(record) { record.rack.treatment.is_full() }
+  }
 
   for edit slot in @slots { slot.position_mm += speed }
 

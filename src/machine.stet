@@ -26,6 +26,8 @@ pub type Machine {
   }
   // No tank is ever drained while there's a rack in the tunnel.
   claim if @tanks.is_draining() { @conveyor.slots.is_empty() }
+  // A run-out ends when the tunnel is empty. Outside of one, no rack falls behind in its treatment.
+  claim if @is_running_out { not @conveyor.slots.is_empty() } else { @conveyor.is_on_track(0) }
 
 // A new machine is ready to wash.
 pub fn Machine.new() -> Machine {
@@ -55,6 +57,12 @@ pub fn Machine.handle(edit self, event: Event) {
   claim @conveyor == old @conveyor
   claim @is_exit_blocked
     == (event is :exit_blocked or (old @is_exit_blocked and event is not :exit_cleared))
+
+  claim @has_supply == (event is :water_on or (old @has_supply and event is not :water_off))
+
+  // Only the kitchen starts a run-out, and nothing calls one off.
+  claim @is_running_out
+    == (old @is_running_out or (event is :run_out and not @conveyor.slots.is_empty()))
 
   match event {
     :exit_blocked => @is_exit_blocked = true
@@ -114,6 +122,13 @@ pub fn Machine.tick(edit self) -> Record? {
     } else {
       racks.map(rack => rack.treatment) == (old @conveyor.racks).map(rack => rack.treatment)
     }
+  }
+
+  // Only a run-out ever cuts a rack's treatment short, and it lets no rack in.
+  claim if result is some(record) { record.rack.treatment.is_full() or old @is_running_out }
+  claim @is_running_out == (old @is_running_out and not @conveyor.slots.is_empty())
+  claim if old @is_running_out {
+    @conveyor.slots.size + Int(result is not none) == old @conveyor.slots.size
   }
 
   // Each tank is dumped just when NOTES.md says.
