@@ -28,9 +28,22 @@ pub type Machine {
   claim if @tanks.is_draining() { @conveyor.slots.is_empty() }
   // A run-out ends when the tunnel is empty. Outside of one, no rack falls behind in its treatment.
   claim if @is_running_out { not @conveyor.slots.is_empty() } else { @conveyor.is_on_track(0) }
+  // Only time moves or treats a rack, or changes a tank. Any other method can just add to the pile.
+  claim every method except [tick] {
+    @now == old @now
+      and @tanks == old @tanks
+      and @conveyor.slots == old @conveyor.slots
+      and (old @conveyor.racks).is_prefix_of(@conveyor.racks)
+  }
+  // Only the kitchen blocks or clears the exit, and turns the water off or on.
+  claim every method except [handle] {
+    @is_exit_blocked == old @is_exit_blocked and @has_supply == old @has_supply
+  }
 
 // A new machine is ready to wash.
 pub fn Machine.new() -> Machine {
+  claim result.conveyor.racks.is_empty()
+
   var tanks = Tanks(), meters = Meters { came_in: tanks.contents() }
   tanks.dose(controller.missing_detergent(tanks.wash), edit meters)
   Machine { tanks, meters }
@@ -100,7 +113,7 @@ pub fn Machine.tick(edit self) -> Record? {
   // While the exit is blocked, no rack moves, goes in or comes out.
   claim if old @is_exit_blocked { result is none and @conveyor == old @conveyor }
 
-  claim @is_exit_blocked == old @is_exit_blocked
+  claim @now == old @now + 1
 
   // No rack is lost, repeated or overtaken. Only the oldest can leave, and only with its record.
   claim match result {
@@ -129,6 +142,11 @@ pub fn Machine.tick(edit self) -> Record? {
   claim @is_running_out == (old @is_running_out and not @conveyor.slots.is_empty())
   claim if old @is_running_out {
     @conveyor.slots.size + Int(result is not none) == old @conveyor.slots.size
+  }
+
+  // A record says when its rack went in and came out.
+  claim if result is some(record) {
+    old @conveyor.slots.first()?.entered_at == record.entered_at and record.left_at == @now
   }
 
   // Each tank is dumped just when NOTES.md says.

@@ -71,12 +71,18 @@ pub fn Tanks.spray(edit self, zone: Zone, edit rack: Rack) {
   // The second counts toward the rack's treatment only if this zone's own water was good enough.
   claim treatment.counts_one_second(old rack.treatment, rack.treatment, zone, old @at(zone).water)
 
+  // A zone's spray runs back into its own tank, except that the final rinse's goes to the one
+  // before.
+  claim every other: Zone {
+    other == zone
+      or (zone is :final_rinse and other is :power_rinse)
+      or @at(other) == old @at(other)
+  }
+
   // Two racks fit in the wash, and the first can't spoil the water for the second.
   claim if has_margin(old @wash.water) {
     @wash.water.is_as_hot_as(60) and @wash.water.has_detergent(1000)
   }
-
-  claim zone is :wash or @wash == old @wash
 
   match zone {
     :prewash => recirculate(edit @prewash, edit rack)
@@ -116,6 +122,11 @@ pub fn Tanks.tick(edit self, has_supply: Bool, edit meters: Meters) {
       == old @amount(quantity) - old meters.balance(quantity)
   }
 
+  // Soil only ever moves toward the entrance.
+  claim @power_rinse.water.soil <= old @power_rinse.water.soil
+  claim @power_rinse.water.soil + @wash.water.soil
+    <= old @power_rinse.water.soil + old @wash.water.soil
+
   // No dump begins here, and one that has begun goes on until its tank is empty.
   claim every zone: Zone {
     @at(zone).dumps == old @at(zone).dumps
@@ -135,6 +146,14 @@ fn Tanks.overflow(edit self, edit meters: Meters) {
   claim @power_rinse.water.soil <= old @power_rinse.water.soil
   claim @power_rinse.water.soil + @wash.water.soil
     <= old @power_rinse.water.soil + old @wash.water.soil
+
+  // What a tank can't hold goes into the next one, and skips none on its way to the drain.
+  spec from_power_rinse = max(old @power_rinse.water.ml - 40_000, 0)
+  spec from_wash = max(old @wash.water.ml + from_power_rinse - 60_000, 0)
+  claim @power_rinse.water.ml == old @power_rinse.water.ml - from_power_rinse
+  claim @wash.water.ml == old @wash.water.ml + from_power_rinse - from_wash
+  claim @prewash.water.ml == min(old @prewash.water.ml + from_wash, 40_000)
+  claim @final_rinse == old @final_rinse
 
   @wash.pour(@power_rinse.spill())
   @prewash.pour(@wash.spill())
