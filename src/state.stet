@@ -1,6 +1,7 @@
 // The state that all connections share. A change runs on a draft, so if it fails or panics, the
 // state stays as it was and the other connections carry on.
-import shared_state { Queue, SharedState, Table, Visitor }
+import shared_state { SharedState, Visitor }
+import ./archive { Archive }
 import ./conveyor { Slot }
 import ./machine { Event, Machine }
 import ./rack { Load, Name }
@@ -13,14 +14,24 @@ pub shared port Shared = SharedState<State>
 
 pub type State {
   pub readonly machine: Machine = Machine(),
-  records: Table<Name, Record> = Table(),
-  exit_order: Queue<Name> = Queue(),  // the keys of `records`, oldest first
+  archive: Archive = Archive(max_records),
+}
+  // A name means one rack, so a rack in the machine is never mistaken for one that's already clean.
+  claim every load in @machine.conveyor.loads() { @archive.find(load.name) is none }
+  claim are_names_distinct(@machine.conveyor.loads())
+  // A rack only leaves the machine for the archive.
+  claim every method except [feed] {
+    @machine.conveyor.racks.size + @archive.racks_out
+      == old @machine.conveyor.racks.size + old @archive.racks_out
+  }
+
+spec fn are_names_distinct(loads: [Load]) -> Bool {
+  every i in 0..loads.size {
+    every j in i + 1..loads.size { loads[i].name != loads[j].name }
+  }
 }
 
-fn State.visit_tables(edit self, edit visitor: Visitor) {
-  @records.visit(edit visitor)
-  @exit_order.visit(edit visitor)
-}
+fn State.visit_tables(edit self, edit visitor: Visitor) { @archive.visit_tables(edit visitor) }
 
 pub fn new() -> SharedState<State> { shared_state.new(State {}, State.visit_tables) }
 
@@ -29,14 +40,44 @@ pub type Refusal = name_taken | pile_full
 pub type Whereabouts = waiting(racks_ahead: Size) | on_belt(Slot) | finished(Record)
 
 pub fn State.locate(self, name: Name) -> Whereabouts? {
-  if @records.get(name) is some(record) { return :finished(record) }
+  claim if @archive.find(name) is some(record) { result == :finished(record) }
+  claim every i, rack in @machine.conveyor.racks {
+    if rack.load.name == name {
+      match result {
+        some(:on_belt(slot)) => @machine.conveyor.slots.get(i) == slot
+        some(:waiting(racks_ahead)) => racks_ahead == i and i >= @machine.conveyor.slots.size
+        else => false
+      }
+    }
+  }
+
+  claim (result is not none) == @knows(name)
+
+  if @archive.find(name) is some(record) { return :finished(record) }
   conveyor = @machine.conveyor
   index = try conveyor.find(name)
   if conveyor.slots.get(index) is some(slot) { :on_belt(slot) } else { :waiting(index) }
 }
 
+spec fn State.knows(self, name: Name) -> Bool {
+  @archive.find(name) is not none or @machine.conveyor.loads().any(load => load.name == name)
+}
+
 // Returns the number of racks that will come out before this one.
 pub fn State.feed(edit self, load: Load) -> Size fails Refusal {
+  claim if (old self).knows(load.name) {
+    fails Refusal.name_taken
+  } else if old @machine.conveyor.racks.size >= 1000 {
+    fails Refusal.pile_full
+  } else {
+    succeeds
+      and result == old @machine.conveyor.racks.size
+      and @machine.conveyor.loads() == old @machine.conveyor.loads() + [load]
+  }
+
+  claim if fails { @machine == old @machine }
+  claim identical(@archive, old @archive)
+
   if @locate(load.name) is not none { fail Refusal.name_taken }
   racks_ahead = @machine.conveyor.racks.size
   if racks_ahead >= max_unfinished_racks { fail Refusal.pile_full }
@@ -46,18 +87,28 @@ pub fn State.feed(edit self, load: Load) -> Size fails Refusal {
 
 pub fn State.handle(edit self, event: Event) { @machine.handle(event) }
 
-pub fn State.run(edit self, seconds: Int) {
-  for _ in 0..seconds {
-    if @machine.tick() is some(record) { @keep(record, max_records) }
-  }
+pub fn State.run(edit self, seconds: Size) {
+  claim @machine.now == old @machine.now + seconds
+
+  for _ in 0..seconds { @tick() }
 }
 
-// Saves a record, and forgets the oldest if there are then more than `limit`.
-fn State.keep(edit self, take record: Record, limit: Size) {
-  name = copy record.rack.load.name
-  @records.put(name, record)
-  @exit_order.push_back(name)
-  if @exit_order.size() > limit {
-    @records.remove(@exit_order.pop_front() else panic("a name was just added"))
+fn State.tick(edit self) {
+  // The rack that comes out is found by its name, with the record that the machine gave it.
+  claim if @machine.conveyor.racks.size < old @machine.conveyor.racks.size {
+    any Machine.tick returned some(record) {
+      record.rack.load == old @machine.conveyor.racks[0].load
+        and @archive.find(record.rack.load.name) == record
+    }
   }
+
+  // No other record changes, except that the oldest may be forgotten to make room.
+  claim every name: Name {
+    if (old @archive).find(name) is some(record) {
+      @archive.find(name) == record
+        or (@archive.racks_out > old @archive.racks_out and (old @archive).is_next_forgotten(name))
+    }
+  }
+
+  if @machine.tick() is some(record) { @archive.add(record) }
 }

@@ -1,5 +1,3 @@
-import ./rack { Rack }
-
 fn load(name: Name) -> Load { Load { name, plates: 18, soil_grams: 60, celsius: 15 } }
 
 test "a full pile refuses racks until one comes out" {
@@ -15,8 +13,9 @@ test "a full pile refuses racks until one comes out" {
 }
 
 test "the oldest record is forgotten first, which frees its name" {
-  var state = State {}
-  for i in 0..3 { state.keep(Record(Rack(load("r{i}"), 0), 0, 0), 2) }
+  var state = State { archive: Archive(2) }
+  for i in 0..3 { _ = state.feed(load("r{i}")) }
+  state.run(600)
 
   expect state.locate("r0") is none
   expect state.feed(load("r0")) == 0
