@@ -17,7 +17,7 @@ pub type Machine {
   pub readonly meters: Meters,
   pub readonly is_exit_blocked: Bool = false,
   pub readonly has_supply: Bool = true,  // of fresh water
-  is_running_out: Bool = false,
+  pub readonly is_running_out: Bool = false,
   pub readonly dump_plan: DumpPlan = DumpPlan(),
 }
   // No water, heat, soil or detergent appears from nowhere, or vanishes.

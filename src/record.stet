@@ -16,6 +16,12 @@ pub type Record {
   claim if @verdict is :clean { @rack.treatment.is_full() }
   // Nobody is served on a plate that's still dirty, however well it was treated.
   claim if @verdict is :clean { @rack.amount(:soil) <= 100 * @rack.load.plates }
+  // A rack is only sent around again for the first thing that it really lacks.
+  claim match @verdict {
+    :clean => true
+    :undertreated(shortfall) => @rack.treatment.lacks_first(shortfall)
+    :still_soiled => @rack.treatment.is_full() and @rack.amount(:soil) > 100 * @rack.load.plates
+  }
 
 pub fn Record.new(take rack: Rack, entered_at: Int, left_at: Int) -> Record {
   // A rack that passes both tests isn't sent around again.

@@ -1,4 +1,7 @@
-// The text of each reply, without its last newline.
+// The text of each reply, without its last newline. The claims spell each reply out again from the
+// machine's own fields, so that a slip here can't tell a caller something that didn't happen.
+import ./controller { Pace }
+import ./conveyor
 import ./estimate { Estimate }
 import ./machine { Machine }
 import ./record { Record, Verdict }
@@ -8,6 +11,8 @@ import ./tanks { Tanks }
 import ./water { Amount, degree }
 
 pub fn status(machine: Machine) -> Text {
+  claim if machine.pace() returns pace { result == status_text(machine, pace) }
+
   pace = machine.pace()
   used = machine.meters.came_in
   "OK now={machine.now} pile={machine.conveyor.pile_size()} on_belt={machine.conveyor.slots.size}"
@@ -17,6 +22,11 @@ pub fn status(machine: Machine) -> Text {
 }
 
 pub fn forecast(estimate: Estimate) -> Text {
+  claim result.starts_with(
+    "OK racks={estimate.racks} seconds={estimate.clear_at - estimate.made_at}"
+      + " clear_at={estimate.clear_at} assuming="
+  )
+
   assumptions = estimate.assumptions.map(assumption => assumption.name).join(",")
   "OK racks={estimate.racks} seconds={estimate.clear_at - estimate.made_at}"
     + " clear_at={estimate.clear_at}"
@@ -24,6 +34,15 @@ pub fn forecast(estimate: Estimate) -> Text {
 }
 
 pub fn whereabouts(place: Whereabouts) -> Text {
+  claim result == place_text(place)
+
+  // A caller is told that a rack is clean only if it got the full treatment and has little soil.
+  claim result.starts_with("OK state=finished verdict=clean")
+    == (place is :finished(record)
+      and record.rack.treatment.is_full()
+      and record.rack.amount(:soil) <= 100 * record.rack.load.plates)
+
+  proof tells_clean_by_its_start(place)
   match place {
     :waiting(racks_ahead) => "OK state=waiting ahead={racks_ahead}"
     :on_belt(slot) => "OK state=on_belt zone={slot.zone().name} position_mm={slot.position_mm}"
@@ -50,11 +69,23 @@ fn verdict_fields(verdict: Verdict) -> Text {
 }
 
 pub fn tank_list(tanks: Tanks) -> Text {
+  claim result
+    == "OK 4\n"
+      + tank_text("prewash", tanks.prewash)
+      + "\n"
+      + tank_text("wash", tanks.wash)
+      + "\n"
+      + tank_text("power_rinse", tanks.power_rinse)
+      + "\n"
+      + tank_text("final_rinse", tanks.final_rinse)
+
   lines = tanks.all().map(tank => tank_line(tank))
   "OK {lines.size}\n{lines.join("\n")}"
 }
 
 fn tank_line(tank: Tank) -> Text {
+  claim result == tank_text(tank.zone.name, tank)
+
   water = tank.water
   "tank={tank.zone.name} water_ml={water.ml} temp_c={celsius(water.temperature())}"
     + " soil_ppm={number(water.soil_ppm())} detergent_ppm={number(water.detergent_ppm())}"
@@ -72,6 +103,81 @@ fn celsius(reading: Amount?) -> Text {
   temperature = reading else return "none"
   "{temperature / degree}.{temperature % degree * 10 / degree}"
 }
+
+// ## What each reply has to say
+
+spec fn status_text(machine: Machine, pace: Pace) -> [u8] {
+  on_belt = machine.conveyor.slots.size
+  "OK now={machine.now} pile={machine.conveyor.racks.size - on_belt} on_belt={on_belt}"
+    + " belt_mm_s={pace.speed} limited_by={pace.limit?.name else "none"}"
+    + " sprays={if pace.speed > 0 and not machine.is_running_out { "on" } else { "off" }}"
+    + " supply={if machine.has_supply { "on" } else { "off" }}"
+    + " water_used_ml={machine.meters.came_in.ml}"
+    + " detergent_used_mg={machine.meters.came_in.detergent}"
+}
+
+spec fn place_text(place: Whereabouts) -> [u8] {
+  match place {
+    :waiting(racks_ahead) => "OK state=waiting ahead={racks_ahead}"
+    :on_belt(slot) => "OK state=on_belt zone={conveyor.zone_at(slot.position_mm).name} position_mm={slot.position_mm}"
+    :finished(record) => record_text(record)
+  }
+}
+
+spec fn record_text(record: Record) -> [u8] {
+  rack = record.rack
+  given = rack.treatment
+  verdict = if given.wash_seconds < 40 {
+    "rewash reason=short_wash"
+  } else if given.rinse_seconds < 10 {
+    "rewash reason=short_rinse"
+  } else if given.had_cold_rinse() {
+    "rewash reason=cold_rinse"
+  } else if rack.amount(:soil) > 100 * rack.load.plates {
+    "rewash reason=still_soiled"
+  } else {
+    "clean"
+  }
+
+  "OK state=finished verdict={verdict}"
+    + " fed_at={rack.fed_at} entered_at={record.entered_at} left_at={record.left_at}"
+    + " wash_s={given.wash_seconds} rinse_s={given.rinse_seconds} rinse_c="
+    + (if given.coldest_rinse is some(coldest) { tenths(coldest) } else { "none" })
+    + " plates_c="
+    + tenths(rack.temperature())
+    + " soil_mg={rack.amount(:soil)} detergent_mg={rack.amount(:detergent)}"
+}
+
+proof fn tells_clean_by_its_start(place: Whereabouts) {
+  claim place_text(place).starts_with("OK state=finished verdict=clean")
+    == (place is :finished(record) and record.verdict is :clean)
+
+  text = place_text(place)
+  if place is :finished(record) {
+    prove text[26] == if record.verdict is :clean { 'c' } else { 'r' }
+  } else {
+    prove text[9] != 'f'
+  }
+}
+
+spec fn tank_text(name: [u8], tank: Tank) -> [u8] {
+  water = tank.water
+  readings = if water.ml == 0 {
+    "none soil_ppm=none detergent_ppm=none"
+  } else {
+    tenths(water.heat / water.ml)
+      + " soil_ppm={water.soil * 1000 / water.ml}"
+      + " detergent_ppm={water.detergent * 1000 / water.ml}"
+  }
+
+  "tank="
+    + name
+    + " water_ml={water.ml} temp_c="
+    + readings
+    + " heater={if tank.is_heating { "on" } else { "off" }} dumps={tank.dumps}"
+}
+
+spec fn tenths(thousandths: Int) -> [u8] { "{thousandths / 1000}.{thousandths / 100 % 10}" }
 
 expect celsius(81_999) == "81.9"
 expect celsius(none) == "none"

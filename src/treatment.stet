@@ -75,9 +75,18 @@ pub spec fn Treatment.is_full(self) -> Bool {
 
 pub type Shortfall = short_wash | short_rinse | cold_rinse
 
+pub spec fn Treatment.lacks_first(self, shortfall: Shortfall) -> Bool {
+  match shortfall {
+    :short_wash => @wash_seconds < 40
+    :short_rinse => @wash_seconds >= 40 and @rinse_seconds < 10
+    :cold_rinse => @wash_seconds >= 40 and @rinse_seconds >= 10 and @had_cold_rinse()
+  }
+}
+
 // Returns the first thing that the treatment lacks, or none if it's the full one.
 pub fn Treatment.shortfall(self) -> Shortfall? {
   claim (result is none) == @is_full()
+  claim if result is some(shortfall) { @lacks_first(shortfall) }
 
   if @wash_seconds < full_wash_seconds { return :short_wash }
   if @rinse_seconds < full_rinse_seconds { return :short_rinse }
