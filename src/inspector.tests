@@ -2,7 +2,7 @@
 // the rules in NOTES.md every second. Its numbers come from README.md, and not from the code.
 import ./estimate
 import ./machine { Event, Machine }
-import ./rack { Celsius, Load, Name, Plates, SoilGrams }
+import ./rack { Celsius, Load, Plates, SoilGrams }
 import ./record { Record }
 import ./tank { Tank }
 
@@ -11,21 +11,29 @@ type Seconds = Int where 1 <= it <= 300
 type Step = feed(RackCount, Plates, SoilGrams, Celsius) | happen(Event) | wait(Seconds)
 
 // What the inspector has seen of a rack that hasn't come out yet.
-type Notes { name: Name, wash_seconds: Int = 0, rinse_seconds: Int = 0, was_run_out: Bool = false }
+type Notes {
+  load: Load,
+  fed_at: Int,
+  entered_at: Int? = none,
+  wash_seconds: Int = 0,
+  rinse_seconds: Int = 0,
+  was_run_out: Bool = false,
+}
 
 type Inspector {
   machine: Machine = Machine(),
   racks: List<Notes> = [],
   racks_fed: Int = 0,
+  now: Int = 0,
   is_exit_blocked: Bool = false,
 }
 
 fn Inspector.take_step(edit self, step: Step) {
   match step {
     :feed(count, plates, soil_grams, celsius) => for _ in 0..count {
-      name: Name = "r{@racks_fed}"
-      @machine.feed(Load { name, plates, soil_grams, celsius })
-      @racks.push(Notes { name })
+      load = Load { name: "r{@racks_fed}", plates, soil_grams, celsius }
+      @machine.feed(load)
+      @racks.push(Notes { load, fed_at: @now })
       @racks_fed += 1
     }
     :happen(event) => {
@@ -48,11 +56,20 @@ fn is_at_least(tank: Tank, celsius: Int) -> Bool {
 fn Inspector.watch_one_second(edit self) {
   before = copy @machine.conveyor.slots
   tanks = copy @machine.tanks
+  speed = @machine.pace().speed
   record = @machine.tick()
   after = copy @machine.conveyor.slots
+  on_belt = after.size + Int(record is not none)
+  if on_belt > before.size { @racks[before.size].entered_at = @now }
+  @now += 1
 
   has_moved = record is not none or after != before
   expect not (has_moved and @is_exit_blocked)
+
+  // What STATUS gives as the belt's speed is what it does, even for a rack that's about to go in.
+  expect has_moved == (speed > 0)
+  if on_belt > before.size { expect after.last()?.position_mm == speed }
+
   for i, slot in before {
     edit notes = @racks[i]
     if not has_moved or notes.was_run_out { continue }
@@ -66,11 +83,12 @@ fn Inspector.watch_one_second(edit self) {
     expect not is_at_least(tank, 87)
   }
 
-  if record is some(finished) { check_record(finished, @racks.remove(0)) }
+  if record is some(finished) { check_record(finished, @racks.remove(0), @now) }
 }
 
-fn check_record(record: Record, notes: Notes) {
-  expect record.rack.load.name == notes.name
+fn check_record(record: Record, notes: Notes, now: Int) {
+  expect record.rack.load == notes.load and record.rack.fed_at == notes.fed_at
+  expect record.entered_at == notes.entered_at and record.left_at == now
   expect record.rack.treatment.wash_seconds == notes.wash_seconds
   expect record.rack.treatment.rinse_seconds == notes.rinse_seconds
 
