@@ -1,6 +1,11 @@
 // These tests run the real main on a simulated network and clock.
 import tasks
 import server/scenarios { checkpoint, send_sigterm, wait, write_bytes }
+import ./estimate
+import ./machine { Event, Machine }
+import ./rack { Celsius, Load, Name, Plates, SoilGrams }
+import ./record { Record }
+import ./replies
 
 // A real second is a minute for the machine, so each `ask` takes it about six seconds.
 fn with_server(scenario: fn()) {
@@ -108,6 +113,88 @@ test "the last rack comes out when the estimate said it would" with scenarios {
   })
 }
 
+// With only a few names, steps often reuse one.
+type Label = a | b | c | d | e | f
+type RealSeconds = Int where 1 <= it <= 4
+type Step = feed(Label, Plates, SoilGrams, Celsius) | happen(Event) | pause(RealSeconds)
+type Steps = List<Step> where it.size <= 24
+
+table line_for(event: Event) -> Str {
+  :exit_blocked => "EXIT BLOCKED"
+  :exit_cleared => "EXIT CLEAR"
+  :water_off    => "WATER OFF"
+  :water_on     => "WATER ON"
+  :run_out      => "RUNOUT"
+}
+
+// A second machine, which is given the server's commands at the same simulated seconds.
+type Twin { machine: Machine = Machine(), records: List<Record> = [] }
+
+fn Twin.run_until(edit self, now: Int) {
+  while @machine.now < now {
+    if @machine.tick() is some(record) { @records.push(record) }
+  }
+}
+
+fn Twin.rack_reply(self, name: Str) -> Text {
+  if @records.first_where(record => record.rack.load.name == name) is some(record) {
+    return replies.whereabouts(:finished(record))
+  }
+
+  index = @machine.conveyor.racks.find_where(rack => rack.load.name == name)
+    else return "ERR unknown_rack"
+  slot = @machine.conveyor.slots.get(index) else return "OK state=waiting ahead={index}"
+  replies.whereabouts(:on_belt(slot))
+}
+
+// Sends a line, and runs the twin up to the second at which the server carried it out.
+fn Twin.ask(edit self, line: Str) -> Text {
+  (status, reply) = ask("STATUS\n{line}").cut('\n')
+  @run_until(number(status, "now"))
+  expect status == replies.status(@machine)
+  copy reply else panic("no reply to {line}")
+}
+
+fn Twin.take_step(edit self, step: Step) {
+  match step {
+    :feed(label, plates, soil_grams, celsius) => {
+      name: Name = label.name
+      reply = @ask("FEED {name} {plates} {soil_grams} {celsius}")
+      if @rack_reply(name) == "ERR unknown_rack" {
+        expect reply == "OK ahead={@machine.conveyor.racks.size}"
+        @machine.feed(Load { name, plates, soil_grams, celsius })
+      } else {
+        expect reply == "ERR name_taken"
+      }
+    }
+    :happen(event) => {
+      expect @ask(line_for(event)) == "OK"
+      @machine.handle(event)
+    }
+    :pause(seconds) => wait(Duration.from_seconds(seconds))
+  }
+}
+
+fn Twin.compare(edit self) {
+  racks = Label.all.map(label => "RACK {label.name}").join("\n")
+  reply = @ask("TANKS\n{racks}\nESTIMATE")
+  places = Label.all.map(label => @rack_reply(label.name)).join("\n")
+  forecast = replies.forecast(estimate.of(@machine))
+  expect reply == "{replies.tank_list(@machine.tanks)}\n{places}\n{forecast}"
+}
+
+test "every reply is that of a twin machine that gets the same commands" (steps: Steps)
+    with scenarios {
+  set_time_limit(120s)
+  with_server(() => {
+    var twin = Twin {}
+    for step in steps + [:happen(:exit_cleared), :happen(:water_on), :pause(4)] {
+      twin.take_step(step)
+      twin.compare()
+    }
+  })
+}
+
 test "clients that feed at once each get their own place in the pile" with scenarios {
   with_server(() => {
     replies = simulate(only: [], () => tasks.map_index(3, i => ask("FEED r{i} 18 60 15", "c{i}")))
@@ -128,6 +215,14 @@ test "a line that isn't a command closes the connection" with scenarios {
     reply = write_bytes("kitchen", "{line}\nTANKS\n", 1s)
     expect reply.bytes() == "ERR bad_command\n"
     expect reply.is_closed()
+  })
+}
+
+test "a connection that's silent for a minute is closed" with scenarios {
+  with_server(() => {
+    _ = ask("TANKS")
+    expect not write_bytes("kitchen", "", 59s).is_closed()
+    expect write_bytes("kitchen", "", 2s).is_closed()
   })
 }
 
