@@ -28,6 +28,15 @@ pub fn pace(tanks: Tanks) -> Pace {
       and tanks.final_rinse.water.is_as_hot_as(82)
   }
 
+  // No tank is hurried because another would allow it.
+  claim every tank in tanks.all() {
+    if speed_for_heat(tank) returns speed { result.speed <= speed }
+  }
+
+  claim every tank in tanks.all() {
+    if speed_for_soil(tank) returns speed { result.speed <= speed }
+  }
+
   if tanks.all().any(tank => tank.is_draining) { return stopped_by(:dump) }
   if tanks.all().any(tank => lacks_water(tank)) { return stopped_by(:low_water) }
   if lacks_detergent(tanks.wash) { return stopped_by(:detergent) }
@@ -35,6 +44,9 @@ pub fn pace(tanks: Tanks) -> Pace {
   var slowest = Pace { speed: top_speed }
   for i, tank in tanks.all() {
     invariant suits_heat_and_soil(slowest, tanks.all()[..i])
+    invariant every seen in tanks.all()[..i] {
+      slowest.speed <= speed_for_heat(seen) and slowest.speed <= speed_for_soil(seen)
+    }
 
     slowest.limit_to(speed_for_heat(tank), :heat)
     slowest.limit_to(speed_for_soil(tank), :soil)

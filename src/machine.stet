@@ -149,6 +149,10 @@ pub fn Machine.tick(edit self) -> Record? {
     old @conveyor.slots.first()?.entered_at == record.entered_at and record.left_at == @now
   }
 
+  // No water is used while it's off, and the detergent pump has its limit.
+  claim @has_supply or @meters.came_in.ml == old @meters.came_in.ml
+  claim 0 <= @meters.came_in.detergent - old @meters.came_in.detergent <= 3000
+
   // Each tank is dumped just when NOTES.md says.
   spec is_time = (old @dump_plan).is_time_to_dump(old @tanks, old @conveyor, old @has_supply)
   claim every zone: Zone {

@@ -1,6 +1,6 @@
 import ./rack { Celsius, Plates, SoilGrams }
 import ./record { Verdict }
-import ./water { degree }
+import ./water { Water, degree }
 
 fn Machine.feed_racks(
   edit self,
@@ -187,6 +187,14 @@ test "without fresh water the belt stops, and its racks are finished when the wa
   machine.handle(:water_on)
   records.append(machine.run_until_clear())
   expect records.count(record => record.verdict is :clean) == 8
+}
+
+test "a dumped tank refills and is dosed even while the exit is blocked" {
+  var machine = machine_with_soil(:wash, 5000)
+  machine.handle(:exit_blocked)
+  _ = machine.run(600)
+  expect machine.dumps() == only(:wash)
+  expect machine.tanks.wash.water == Water { ..water.fresh(60_000, 66 * degree), detergent: 90_000 }
 }
 
 test "a tank that can't refill after a dump stays unheated" {

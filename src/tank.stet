@@ -80,6 +80,12 @@ pub fn Tank.tick(edit self, has_supply: Bool, edit meters: Meters) {
   // Only the water that goes into the tank is metered in, and there's none without a supply.
   claim meters.came_in.ml - old meters.came_in.ml == max(@water.ml - old @water.ml, 0)
   claim has_supply or @water.ml <= old @water.ml
+  claim meters.came_in.detergent == old meters.came_in.detergent
+
+  // With a supply, a tank that isn't being drained fills at a liter a second.
+  claim if has_supply and not old @is_draining {
+    @water.ml >= min(old @water.ml + 1000, @zone.full_ml)
+  }
 
   if @is_draining { @drain(edit meters) } else if has_supply { @top_up(edit meters) }
   @cool(edit meters)

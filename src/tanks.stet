@@ -122,6 +122,11 @@ pub fn Tanks.tick(edit self, has_supply: Bool, edit meters: Meters) {
       == old @amount(quantity) - old meters.balance(quantity)
   }
 
+  // Fresh water comes in only if there's a supply, and then every tank fills unless it's draining.
+  claim has_supply or meters.came_in.ml == old meters.came_in.ml
+  claim if has_supply { are_filling(old self, self) }
+  claim meters.came_in.detergent == old meters.came_in.detergent
+
   // Soil only ever moves toward the entrance.
   claim @power_rinse.water.soil <= old @power_rinse.water.soil
   claim @power_rinse.water.soil + @wash.water.soil
@@ -138,6 +143,13 @@ pub fn Tanks.tick(edit self, has_supply: Bool, edit meters: Meters) {
   @power_rinse.tick(has_supply, edit meters)
   @wash.tick(has_supply, edit meters)
   @prewash.tick(has_supply, edit meters)
+}
+
+pub spec fn are_filling(before: Tanks, after: Tanks) -> Bool {
+  every zone: Zone {
+    before.at(zone).is_draining
+      or after.at(zone).water.ml >= min(before.at(zone).water.ml + 1000, zone.full_ml)
+  }
 }
 
 // Each tank overflows into the dirtier one before it, and the first overflows into the drain.
