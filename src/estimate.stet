@@ -12,6 +12,10 @@ pub data Estimate { racks: Size, made_at: Int, clear_at: Int, assumptions: List<
 const max_seconds_per_rack = 3600
 
 pub fn of(machine: Machine) -> Estimate {
+  claim result.racks == machine.conveyor.racks.size and result.made_at == machine.now
+  claim result.assumptions.has(:exit_clear) == machine.is_exit_blocked
+  claim result.assumptions.has(:water_on) == not machine.has_supply
+
   var future = copy machine, assumptions = List<Assumption>()
   if machine.is_exit_blocked {
     future.handle(:exit_cleared)

@@ -1,3 +1,4 @@
+import ./machine { Event }
 import ./rack { Load, SoilGrams }
 
 fn machine_with(racks: Int, soil_grams: SoilGrams) -> Machine {
@@ -31,4 +32,12 @@ test "a held machine's estimate says what has to be put right" {
   machine.handle(:water_off)
   expect of(machine)
     == Estimate { racks: 10, made_at: 0, clear_at: 274, assumptions: [:exit_clear, :water_on] }
+}
+
+test "an estimate only supposes what it has to" {
+  (event, assumption) =
+    each((Event.exit_blocked, Assumption.exit_clear), (Event.water_off, Assumption.water_on))
+  var machine = machine_with(1, 10)
+  machine.handle(event)
+  expect of(machine).assumptions == [assumption]
 }

@@ -31,6 +31,34 @@ test "the machine's clock runs at the speed that was asked for" with scenarios {
   })
 }
 
+test "the machine catches up after the server is held up" with scenarios {
+  scenarios.run(main, settings: ["--listen", "127.0.0.1:8090", "--speed", "100"], () => {
+    wait(20m, jumps: 4)
+    wait(1s)
+    expect 120_100 <= number(ask("STATUS"), "now") <= 120_120
+  })
+}
+
+test "the machine runs in real time by default" with scenarios {
+  scenarios.run(main, settings: ["--listen", "127.0.0.1:8090"], () => {
+    wait(30_500ms)
+    expect number(ask("STATUS"), "now") == 30
+  })
+}
+
+test "a speed that's out of range is refused" with scenarios {
+  with_server(() => {
+    speed = each(0, 1001)
+    expect scenarios.run_command("--listen 127.0.0.1:8091 --speed {speed}").exit_code == 2
+  })
+}
+
+test "a server that can't have its address says so by its exit code" with scenarios {
+  with_server(() => {
+    expect scenarios.run_command("--listen 127.0.0.1:8090").exit_code == 1
+  })
+}
+
 test "idle tanks stay full and hot" with scenarios {
   with_server(() => {
     wait(5s)
@@ -215,6 +243,13 @@ test "a line that isn't a command closes the connection" with scenarios {
     reply = write_bytes("kitchen", "{line}\nTANKS\n", 1s)
     expect reply.bytes() == "ERR bad_command\n"
     expect reply.is_closed()
+  })
+}
+
+test "a line may have 256 bytes, and no more" with scenarios {
+  with_server(() => {
+    expect ask("RACK a".pad_end(256)) == "ERR unknown_rack"
+    expect ask("RACK a".pad_end(257)) == "ERR bad_command"
   })
 }
 
