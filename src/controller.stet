@@ -44,9 +44,6 @@ pub fn pace(tanks: Tanks) -> Pace {
   var slowest = Pace { speed: top_speed }
   for i, tank in tanks.all() {
     invariant suits_heat_and_soil(slowest, tanks.all()[..i])
-    invariant every seen in tanks.all()[..i] {
-      slowest.speed <= speed_for_heat(seen) and slowest.speed <= speed_for_soil(seen)
-    }
 
     slowest.limit_to(speed_for_heat(tank), :heat)
     slowest.limit_to(speed_for_soil(tank), :soil)

@@ -98,6 +98,8 @@ pub fn Conveyor.spray(edit self, edit tanks: Tanks) {
       )
     }
 
+    // Only the first rack can be in the final rinse. Two can be in the wash, where the second gets
+    // the water that the first has left.
     invariant if i == 0 { tanks == old tanks }
     invariant if i > 0 and @slots[i - 1].position_mm >= 1600 { tanks.wash == old tanks.wash }
     invariant if i > 0 and @slots[i - 1].position_mm >= 1100 {

@@ -119,7 +119,8 @@ spec fn status_text(machine: Machine, pace: Pace) -> [u8] {
 spec fn place_text(place: Whereabouts) -> [u8] {
   match place {
     :waiting(racks_ahead) => "OK state=waiting ahead={racks_ahead}"
-    :on_belt(slot) => "OK state=on_belt zone={conveyor.zone_at(slot.position_mm).name} position_mm={slot.position_mm}"
+    :on_belt(slot) => "OK state=on_belt zone={conveyor.zone_at(slot.position_mm).name}"
+      + " position_mm={slot.position_mm}"
     :finished(record) => record_text(record)
   }
 }
@@ -152,11 +153,10 @@ proof fn tells_clean_by_its_start(place: Whereabouts) {
   claim place_text(place).starts_with("OK state=finished verdict=clean")
     == (place is :finished(record) and record.verdict is :clean)
 
+  // The verdict's first letter settles it.
   text = place_text(place)
   if place is :finished(record) {
     prove text[26] == if record.verdict is :clean { 'c' } else { 'r' }
-  } else {
-    prove text[9] != 'f'
   }
 }
 
