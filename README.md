@@ -75,27 +75,61 @@ The verdict is `clean`, or `rewash` with the first of these reasons that applies
 
 ## What's proved
 
-- A rack is marked clean only if its record shows the full wash time and rinse temperature, and
-  little enough soil. One that has all those is marked clean. A second of spray adds to that record
-  exactly as the table above says. That each rack gets one spray a second, from the zone that it's
-  in, is only tested.
+These hold for every sequence of commands. The numbers are those above and in NOTES.md.
+
+**Clean racks**
+- A rack is marked clean if, and only if, its record shows the full wash time and rinse temperature,
+  and little enough soil. Any other gets the first reason that applies.
+- A record starts blank. In each second with the sprays on, a rack on the belt gains what the zone
+  that it's in and that tank's water earn it, which is one second at most. Nothing else changes it.
+- The sprays only run when the wash and the final rinse are good enough to count, and every rack that
+  comes out has had the full treatment, unless it was run out.
+
+**The belt**
 - While the exit is blocked, no rack moves, goes in or comes out, and only clearing it unblocks it.
-- The machine never loses, repeats or reorders a rack, and one that leaves has a record. That racks
-  do get through, and that records are kept and found by name, is only tested.
-- A heater is never on, and adds no heat, while its tank is below its low mark. That the mark is at
-  half full is only tested.
-- No soil or detergent ever gets into the final rinse's tank, and an overflow never carries soil
-  toward the exit.
+- The machine never loses, repeats or reorders a rack, and one that leaves has a record. Each rack on
+  the belt moves at the speed that `STATUS` gave, and leaves when it reaches the end.
+- The belt stops, slows and runs at top speed just when NOTES.md says, and `limited_by` names a cause
+  that's true. Its exact speed between 8 and 25 is only tested. So is that the next rack goes in when
+  there's room, and that a stopped belt does start again.
+
+**The tanks**
+- A heater is never on, and adds no heat, while its tank is less than half full.
+- No soil or detergent ever gets into the final rinse's tank. Each of the others overflows into the
+  one before it, and never toward the exit.
+- Each tank is dumped just when NOTES.md says, and never with a rack in the tunnel. No rack goes in
+  while a tank is over its limit.
 - The water, heat, soil and detergent in the tanks and on the racks always equal what was metered
-  in, less what was metered out.
+  in, less what was metered out. No water is used while it's off.
+- The dose is worked out as NOTES.md says. That the wash gets it each second is only tested.
+
+**Callers**
+- A `FEED` is taken unless its name is in use or the pile is full. A name finds that rack and no
+  other: in the pile, on the belt, or with the record that it came out with. Records are forgotten
+  oldest first, and only to stay within the limit. That the limit is 100,000 is only tested.
+- The text for `RACK`, `TANKS` and `STATUS` gives the machine's own value in each field, and `RACK`
+  says `verdict=clean` only for a clean rack. Working out `plates_c`, and that `fed_at` and
+  `entered_at` are the right seconds, is only tested.
+- An estimate counts the racks rightly, and supposes a clear exit or running water just when it has
+  to. Its time is only tested.
+
+The proofs stop short of the connection. That a line is parsed into the right command, and that the
+right text is sent back for it, is only tested.
 
 ## What's only tested
 
-The controller's choices, the estimate, the rates of heating and cleaning, and the protocol.
-src/inspector.tests watches random and extreme banquets every second. It checks each record against
-its own stopwatch, that only a `RUNOUT` cuts a treatment short, that no tank is drained under a rack,
-and that the pile is cleared at exactly the estimated second. test/run.stet washes 1,000 racks on the
-built server while 100 clients poll it.
+Besides what's named above: the rates of heating and cleaning, the simulated clock and the options.
 
-Arithmetic ranges are checked at run time. A bug that broke one while the machine was running would
-stop the server.
+- src/inspector.tests watches random and extreme banquets every second. It checks each record against
+  its own stopwatch, and that the pile is cleared at exactly the estimated second.
+- src/main.tests sends the server random commands, and compares every reply with that of a second
+  machine that gets the same commands at the same seconds.
+- test/run.stet washes 1,000 racks on the built server while 100 clients poll it.
+
+No test overloads the server, so `ERR busy` is neither proved nor tested.
+
+## What's checked at run time
+
+Arithmetic ranges, so the proofs are about the calls that stay within them. A bug that broke one while
+the machine was running would stop the server. An estimate gives up after an hour of simulated time
+for each rack, which would end only that connection.
