@@ -80,8 +80,8 @@ These hold for every sequence of commands. The numbers are those above and in NO
 **Clean racks**
 - A rack is marked clean if, and only if, its record shows the full wash time and rinse temperature,
   and little enough soil. Any other gets the first reason that applies.
-- A record starts blank. In each second with the sprays on, a rack on the belt gains what the zone
-  that it's in and that tank's water earn it, which is one second at most. Nothing else changes it.
+- A rack starts with no wash or rinse time. In each second with the sprays on, it gains a second only
+  if it's in that zone and that tank's water counts. Nothing else changes its times or `rinse_c`.
 - The sprays only run when the wash and the final rinse are good enough to count, and every rack that
   comes out has had the full treatment, unless it was run out.
 
@@ -95,8 +95,8 @@ These hold for every sequence of commands. The numbers are those above and in NO
 
 **The tanks**
 - A heater is never on, and adds no heat, while its tank is less than half full.
-- No soil or detergent ever gets into the final rinse's tank. Each of the others overflows into the
-  one before it, and never toward the exit.
+- No soil or detergent ever gets into the final rinse's tank. An overflow goes into the tank before,
+  or from the prewash to the drain, and never toward the exit.
 - Each tank is dumped just when NOTES.md says, and never with a rack in the tunnel. No rack goes in
   while a tank is over its limit.
 - The water, heat, soil and detergent in the tanks and on the racks always equal what was metered
@@ -110,8 +110,8 @@ These hold for every sequence of commands. The numbers are those above and in NO
 - The text for `RACK`, `TANKS` and `STATUS` gives the machine's own value in each field, and `RACK`
   says `verdict=clean` only for a clean rack. Working out `plates_c`, and that `fed_at` and
   `entered_at` are the right seconds, is only tested.
-- An estimate counts the racks rightly, and supposes a clear exit or running water just when it has
-  to. Its time is only tested.
+- An estimate counts the racks rightly, and lists an assumption just when the exit is blocked or
+  the water is off. Its time is only tested.
 
 The proofs stop short of the connection. That a line is parsed into the right command, and that the
 right text is sent back for it, is only tested.
@@ -130,6 +130,6 @@ No test overloads the server, so `ERR busy` is neither proved nor tested.
 
 ## What's checked at run time
 
-Arithmetic ranges, so the proofs are about the calls that stay within them. A bug that broke one while
-the machine was running would stop the server. An estimate gives up after an hour of simulated time
-for each rack, which would end only that connection.
+Arithmetic ranges, so the proofs are about the calls that stay within them. A bug that broke one
+while the machine was running would stop the server. An estimate gives up after an hour of simulated
+time for each rack, which would end only that connection.
