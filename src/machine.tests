@@ -207,6 +207,32 @@ test "a tank that can't refill after a dump stays unheated" {
   expect machine.tanks.wash.water.ml == 0 and not machine.tanks.wash.is_heating
 }
 
+test "once a dump has drained its tanks, a belt that waits for water says so" {
+  var machine = Machine()
+  machine.feed_racks(12, soil_grams: 400)
+  while not machine.tanks.wash.is_draining { _ = machine.run(1) }
+
+  machine.handle(:water_off)
+  while machine.tanks.wash.is_draining {
+    expect machine.pace() == controller.stopped_by(:dump)
+    _ = machine.run(1)
+  }
+
+  for _ in 0..60 {
+    expect machine.pace() == controller.stopped_by(:low_water)
+    _ = machine.run(1)
+  }
+
+  machine.handle(:water_on)
+  expect machine.pace() == controller.stopped_by(:low_water)
+}
+
+test "an empty belt doesn't say that it's running when a dump is about to begin" {
+  var machine = machine_with_soil(:power_rinse, 500)
+  machine.feed_racks(1)
+  expect machine.pace() == controller.stopped_by(:dump)
+}
+
 test "racks that are run out are only clean if their treatment was already complete" {
   (seconds, verdict) = each(
     (63, Verdict.undertreated(:short_wash)),
