@@ -62,6 +62,11 @@ pub fn Conveyor.feed(edit self, take rack: Rack) {
   @racks.push(rack)
 }
 
+// Whether a rack is waiting, and the one before it has gone its own length into the tunnel.
+pub spec fn Conveyor.can_admit(self) -> Bool {
+  @racks.size > @slots.size and (@slots.is_empty() or @slots[@slots.size - 1].position_mm >= 500)
+}
+
 // Puts the pile's first rack on the belt, if there's room for it.
 pub fn Conveyor.admit(edit self, now: Int) {
   if @pile_size() == 0 { return }

@@ -57,6 +57,12 @@ pub spec fn is_any_over_limit(tanks: Tanks) -> Bool {
     or tanks.power_rinse.water.has_soil_over(500)
 }
 
+pub spec fn is_any_dirty(tanks: Tanks) -> Bool {
+  tanks.prewash.water.has_soil_over(10_000)
+    or tanks.wash.water.has_soil_over(2500)
+    or tanks.power_rinse.water.has_soil_over(250)
+}
+
 pub spec fn DumpPlan.is_time_to_dump(
   self,
   tanks: Tanks,

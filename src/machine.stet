@@ -90,6 +90,9 @@ pub fn Machine.handle(edit self, event: Event) {
 pub fn Machine.pace(self) -> Pace {
   claim @has_pace(result)
 
+  // Nobody is told to wait for a dump when there's nothing to dump.
+  claim if result.limit == :dump { @tanks.is_draining() or dumping.is_any_dirty(@tanks) }
+
   if @is_exit_blocked { return controller.stopped_by(:exit_blocked) }
   if @conveyor.racks.is_empty() { return controller.stopped_by(:no_racks) }
   if @is_running_out { return Pace { speed: conveyor.top_speed } }
@@ -124,6 +127,18 @@ pub fn Machine.tick(edit self) -> Record? {
   // Each rack that's on the belt moves as far as `pace` said, and only leaves at the tunnel's end.
   claim if (old self).pace() returns pace {
     conveyor.has_moved(old @conveyor.slots, @conveyor.slots, pace.speed, result is not none)
+  }
+
+  // The next rack goes in whenever the sprays are on and there's room, unless a dump is due. So an
+  // empty belt does what `pace` said too.
+  claim if (old self).pace() returns pace {
+    has_let_in = @conveyor.slots.size + Int(result is not none) > old @conveyor.slots.size
+    if (old @conveyor.slots).is_empty() {
+      has_let_in == (pace.speed > 0)
+    } else {
+      is_spraying = pace.speed > 0 and not old @is_running_out
+      has_let_in == (is_spraying and (old @conveyor).can_admit() and not @dump_plan.is_due)
+    }
   }
 
   // Each rack on the belt gets one second from its own zone if the sprays are on, and otherwise
