@@ -16,17 +16,26 @@ pub type DumpPlan {
 
 pub fn DumpPlan.new() -> DumpPlan { DumpPlan {} }
 
+// Whether a dump is due, going by the tanks as they are now. It stays due while the tunnel empties,
+// and after that for as long as there's stale water.
+pub fn DumpPlan.is_due_now(self, tanks: Tanks, conveyor: Conveyor) -> Bool {
+  claim result == @keeps_racks_out(tanks, conveyor)
+
+  if tanks.all().any(tank => is_spent(tank)) { return true }
+  @is_due and (not conveyor.slots.is_empty() or tanks.all().any(tank => is_stale(tank)))
+}
+
 // Call this each second. It returns true when it's time to dump every tank that `is_stale`.
 pub fn DumpPlan.tick(edit self, tanks: Tanks, conveyor: Conveyor, has_supply: Bool) -> Bool {
   // A dump never begins while a rack is in the tunnel, or when the tank couldn't be refilled.
   claim if result { conveyor.slots.is_empty() and has_supply }
 
   claim result == (old self).is_time_to_dump(tanks, conveyor, has_supply)
-  claim @is_due == ((old @is_due or is_any_over_limit(tanks)) and not result)
+  claim @is_due == ((old self).keeps_racks_out(tanks, conveyor) and not result)
   claim @idle_seconds == if conveyor.racks.is_empty() { old @idle_seconds + 1 } else { 0 }
 
   @idle_seconds = if conveyor.racks.is_empty() { @idle_seconds + 1 } else { 0 }
-  if tanks.all().any(tank => is_spent(tank)) { @is_due = true }
+  @is_due = @is_due_now(tanks, conveyor)
   if not conveyor.slots.is_empty() or not has_supply { return false }
 
   was_due = replace(edit @is_due, false)
@@ -63,6 +72,10 @@ pub spec fn is_any_dirty(tanks: Tanks) -> Bool {
     or tanks.power_rinse.water.has_soil_over(250)
 }
 
+pub spec fn DumpPlan.keeps_racks_out(self, tanks: Tanks, conveyor: Conveyor) -> Bool {
+  is_any_over_limit(tanks) or (@is_due and (conveyor.slots.size > 0 or is_any_dirty(tanks)))
+}
+
 pub spec fn DumpPlan.is_time_to_dump(
   self,
   tanks: Tanks,
@@ -70,7 +83,7 @@ pub spec fn DumpPlan.is_time_to_dump(
   has_supply: Bool,
 ) -> Bool {
   is_lull = conveyor.racks.is_empty() and @idle_seconds + 1 >= 60
-  conveyor.slots.is_empty() and has_supply and (@is_due or is_any_over_limit(tanks) or is_lull)
+  conveyor.slots.is_empty() and has_supply and (@keeps_racks_out(tanks, conveyor) or is_lull)
 }
 
 // Whether a second left this tank dumped if it's time and it's over half of its limit, and

@@ -96,7 +96,10 @@ pub fn Machine.pace(self) -> Pace {
   if @is_exit_blocked { return controller.stopped_by(:exit_blocked) }
   if @conveyor.racks.is_empty() { return controller.stopped_by(:no_racks) }
   if @is_running_out { return Pace { speed: conveyor.top_speed } }
-  if @dump_plan.is_due and @conveyor.slots.is_empty() { return controller.stopped_by(:dump) }
+  if @conveyor.slots.is_empty() and @dump_plan.is_due_now(@tanks, @conveyor) {
+    return controller.stopped_by(:dump)
+  }
+
   controller.pace(@tanks)
 }
 
@@ -104,7 +107,10 @@ pub spec fn Machine.has_pace(self, pace: Pace) -> Bool {
   if @is_exit_blocked { return pace.is_stop_for(:exit_blocked) }
   if @conveyor.racks.is_empty() { return pace.is_stop_for(:no_racks) }
   if @is_running_out { return pace.speed == 25 and pace.limit is none }
-  if @dump_plan.is_due and @conveyor.slots.is_empty() { return pace.is_stop_for(:dump) }
+  if @conveyor.slots.is_empty() and @dump_plan.keeps_racks_out(@tanks, @conveyor) {
+    return pace.is_stop_for(:dump)
+  }
+
   controller.is_right_pace(pace, @tanks)
 }
 
@@ -179,7 +185,8 @@ pub fn Machine.tick(edit self) -> Record? {
 
   // Once a tank is over its limit, no rack goes in until the tunnel has emptied.
   spec is_over_limit = dumping.is_any_over_limit(old @tanks)
-  claim @dump_plan.is_due == ((old @dump_plan.is_due or is_over_limit) and not is_time)
+  spec is_due = (old @dump_plan).keeps_racks_out(old @tanks, old @conveyor)
+  claim @dump_plan.is_due == (is_due and not is_time)
   claim if is_over_limit or @dump_plan.is_due {
     @conveyor.slots.size + Int(result is not none) == old @conveyor.slots.size
   }
