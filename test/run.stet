@@ -15,6 +15,10 @@ fn connect(port: net.Port) -> Client { Client { socket: net.connect("127.0.0.1",
 // Sends a line, and returns the reply's first line, which has to begin with `expected`.
 fn Client.ask(edit self, line: Str, expected: Str) -> Text {
   @socket.add("{line}\n".bytes)
+  @reply_to(line, expected)
+}
+
+fn Client.reply_to(edit self, line: Str, expected: Str) -> Text {
   if not @socket.next_line(edit @lines) { panic("no reply to {line}") }
   reply = @lines.line().utf8_lossy()
   if not reply.starts_with(expected) { panic("the reply to {line} was {reply}") }
@@ -28,6 +32,21 @@ fn number(reply: Str, key: Str) -> Int {
 
 fn longest_name(i: Int) -> Text { i.zero_pad(64) }
 
+// A reply isn't held back by the estimates that were sent after it, which take seconds in all. So
+// it arrives before the server has got to the line that follows them.
+fn clear_exit_after_estimates(port: net.Port) {
+  estimates = 400  // Few enough that the server reads them all at once.
+  var kitchen = connect(port), watcher = connect(port)
+  kitchen.socket.add("EXIT BLOCKED\n{"ESTIMATE\n".repeat(estimates)}EXIT CLEAR\n".bytes)
+  _ = kitchen.reply_to("EXIT BLOCKED", "OK")
+  if not watcher.ask("STATUS", "OK now=").contains(" limited_by=exit_blocked ") {
+    panic("a reply waited for the estimates that were sent after it")
+  }
+
+  for _ in 0..estimates { _ = kitchen.reply_to("ESTIMATE", "OK racks={max_racks} ") }
+  _ = kitchen.reply_to("EXIT CLEAR", "OK")
+}
+
 fn wash_largest_pile(port: net.Port) {
   var kitchen = connect(port)
   _ = kitchen.ask("EXIT BLOCKED", "OK")
@@ -36,7 +55,7 @@ fn wash_largest_pile(port: net.Port) {
   }
 
   _ = kitchen.ask("FEED extra 20 20 20", "ERR pile_full")
-  _ = kitchen.ask("EXIT CLEAR", "OK")
+  clear_exit_after_estimates(port)
   clear_at = number(kitchen.ask("ESTIMATE", "OK racks="), "clear_at")
 
   _ = tasks.map_index(100, _ => {
