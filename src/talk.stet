@@ -25,6 +25,9 @@ pub fn handle_connection(edit connection: listener.Connection) {
 
     // A bad line closes the connection, since the client may be speaking some other protocol.
     command = protocol.parse(line) else return connection.send("ERR bad_command\n")
+
+    // `send` holds replies back while more lines are waiting, and an estimate can take a while.
+    if command is :estimate { connection.flush() }
     connection.send("{run_command(command)}\n")
   }
 }
