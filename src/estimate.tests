@@ -41,3 +41,21 @@ test "an estimate only supposes what it has to" {
   machine.handle(event)
   expect of(machine).assumptions == [assumption]
 }
+
+// A tank that's under half full isn't heated, so one rack can be kept waiting for a long time.
+test "an estimate allows for a tank that went cold while it was refilling" {
+  var machine = machine_with(1, 500)
+  while not machine.tanks.wash.is_draining { _ = machine.tick() }
+  while machine.tanks.wash.is_draining { _ = machine.tick() }
+  while machine.tanks.wash.water.ml < 29_000 { _ = machine.tick() }
+
+  machine.handle(:water_off)
+  machine.feed(Load { name: "late", plates: 20, soil_grams: 500, celsius: 0 })
+  for _ in 0..24 * 3600 { _ = machine.tick() }
+
+  estimate = of(machine)
+  machine.handle(:water_on)
+  while not machine.conveyor.racks.is_empty() { _ = machine.tick() }
+
+  expect machine.now == estimate.clear_at and estimate.clear_at - estimate.made_at > 600
+}
