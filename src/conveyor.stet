@@ -153,6 +153,10 @@ pub fn Conveyor.advance(edit self, speed: BeltSpeed, now: Int) -> Record? {
     @amount(quantity) + (result?.rack.amount(quantity) else 0) == old @amount(quantity)
   }
 
+  claim if result is some(record) {
+    old @slots.first()?.entered_at == record.entered_at and record.left_at == now
+  }
+
   claim has_moved(old @slots, @slots, speed, result is not none)
   claim @slots.size + Int(result is not none) == old @slots.size
   claim if (old self).is_on_track(25) {

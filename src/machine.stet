@@ -32,13 +32,18 @@ pub type Machine {
   claim every method except [tick] {
     @now == old @now
       and @tanks == old @tanks
+      and @dump_plan == old @dump_plan
       and @conveyor.slots == old @conveyor.slots
       and (old @conveyor.racks).is_prefix_of(@conveyor.racks)
   }
-  // Only the kitchen blocks or clears the exit, and turns the water off or on.
-  claim every method except [handle] {
-    @is_exit_blocked == old @is_exit_blocked and @has_supply == old @has_supply
-  }
+  claim every method except [handle] { @is_left_alone_since(old self) }
+
+// Only the kitchen blocks or clears the exit, turns the water off or on, and starts a run-out.
+pub spec fn Machine.is_left_alone_since(self, before: Machine) -> Bool {
+  @is_exit_blocked == before.is_exit_blocked
+    and @has_supply == before.has_supply
+    and (before.is_running_out or not @is_running_out)
+}
 
 // A new machine is ready to wash.
 pub fn Machine.new() -> Machine {
@@ -66,16 +71,7 @@ pub type Event =
   | run_out  // Carry out the racks that are in the tunnel, without washing them any further.
 
 pub fn Machine.handle(edit self, event: Event) {
-  // No event loses or moves a rack, and only clearing the exit unblocks it.
-  claim @conveyor == old @conveyor
-  claim @is_exit_blocked
-    == (event is :exit_blocked or (old @is_exit_blocked and event is not :exit_cleared))
-
-  claim @has_supply == (event is :water_on or (old @has_supply and event is not :water_off))
-
-  // Only the kitchen starts a run-out, and nothing calls one off.
-  claim @is_running_out
-    == (old @is_running_out or (event is :run_out and not @conveyor.slots.is_empty()))
+  claim @has_handled(event, old self)
 
   match event {
     :exit_blocked => @is_exit_blocked = true
@@ -84,6 +80,16 @@ pub fn Machine.handle(edit self, event: Event) {
     :water_on => @has_supply = true
     :run_out => @is_running_out = not @conveyor.slots.is_empty()
   }
+}
+
+// No event loses or moves a rack, only clearing the exit unblocks it, and none calls a run-out off.
+pub spec fn Machine.has_handled(self, event: Event, before: Machine) -> Bool {
+  @conveyor == before.conveyor
+    and @is_exit_blocked
+      == (event is :exit_blocked or (before.is_exit_blocked and event is not :exit_cleared))
+    and @has_supply == (event is :water_on or (before.has_supply and event is not :water_off))
+    and @is_running_out
+      == (before.is_running_out or (event is :run_out and not @conveyor.slots.is_empty()))
 }
 
 // How the belt will run in the next second.

@@ -24,6 +24,11 @@ pub type State {
     @machine.conveyor.racks.size + @archive.racks_out
       == old @machine.conveyor.racks.size + old @archive.racks_out
   }
+  // Only the kitchen's events change what the kitchen set, and no rack moves past a blocked exit.
+  claim every method except [handle] { @machine.is_left_alone_since(old @machine) }
+  claim every method {
+    if old @machine.is_exit_blocked { @machine.conveyor.slots == old @machine.conveyor.slots }
+  }
 
 spec fn are_names_distinct(loads: [Load]) -> Bool {
   every i in 0..loads.size {
@@ -85,7 +90,11 @@ pub fn State.feed(edit self, load: Load) -> Size fails Refusal {
   racks_ahead
 }
 
-pub fn State.handle(edit self, event: Event) { @machine.handle(event) }
+pub fn State.handle(edit self, event: Event) {
+  claim @machine.has_handled(event, old @machine)
+
+  @machine.handle(event)
+}
 
 pub fn State.run(edit self, seconds: Size) {
   claim @machine.now == old @machine.now + seconds
