@@ -56,6 +56,7 @@ pub fn Machine.new() -> Machine {
 
 pub fn Machine.feed(edit self, load: Load) {
   claim @conveyor.loads() == old @conveyor.loads() + [load]
+  claim @conveyor.racks.last() is some(rack) and rack.is_as_fed(load, @now)
 
   rack = Rack(load, @now)
   @meters.came_in.add(rack.contents())

@@ -31,8 +31,19 @@ pub type Rack {
   claim @film.ml <= film_ml
 
 pub fn Rack.new(load: Load, now: Int) -> Rack {
+  claim result.is_as_fed(load, now)
+
   heat = load.equivalent_ml() * load.celsius * degree
   Rack { load, fed_at: now, heat, stuck_soil: load.soil_grams * 1000 }
+}
+
+// Whether the rack is dry, and just as dirty and as warm as the kitchen said.
+pub spec fn Rack.is_as_fed(self, load: Load, now: Int) -> Bool {
+  @load == load
+    and @fed_at == now
+    and @film == Water {}
+    and @stuck_soil == 1000 * load.soil_grams
+    and @temperature() == 1000 * load.celsius
 }
 
 fn Load.equivalent_ml(self) -> Amount { rack_equivalent_ml + @plates * plate_equivalent_ml }
