@@ -15,6 +15,7 @@ pub fn of(machine: Machine) -> Estimate {
   claim result.racks == machine.conveyor.racks.size and result.made_at == machine.now
   claim result.assumptions.has(:exit_clear) == machine.is_exit_blocked
   claim result.assumptions.has(:water_on) == not machine.has_supply
+  claim result.assumptions is [] | [_] | [:exit_clear, :water_on]
 
   var future = copy machine, assumptions = List<Assumption>()
   if machine.is_exit_blocked {

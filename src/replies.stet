@@ -27,6 +27,15 @@ pub fn forecast(estimate: Estimate) -> Text {
       + " clear_at={estimate.clear_at} assuming="
   )
 
+  // The caller is told all that the estimate supposes, and no more.
+  claim match estimate.assumptions {
+    [] => result.ends_with(" assuming=nothing")
+    [:exit_clear] => result.ends_with(" assuming=exit_clear")
+    [:water_on] => result.ends_with(" assuming=water_on")
+    [:exit_clear, :water_on] => result.ends_with(" assuming=exit_clear,water_on")
+    else => true
+  }
+
   assumptions = estimate.assumptions.map(assumption => assumption.name).join(",")
   "OK racks={estimate.racks} seconds={estimate.clear_at - estimate.made_at}"
     + " clear_at={estimate.clear_at}"
