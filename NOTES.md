@@ -8,6 +8,12 @@
   gives a new machine. Callers name their own racks, so a name from before a restart is unknown, and
   is never mistaken for a number that the new machine gave to another rack.
 - **Who may use it?** There's no sign-in. Anyone who can reach the address may send any command.
+- **Should estimates be rationed?** Each one simulates the whole pile, which takes up to 20 ms of a
+  core. None is refused, so when thousands of callers ask at once, they wait for seconds, though
+  other commands don't. The alternative is to say `ERR busy` after some time limit.
+- **Should racks go in while the water is off?** They do, until the final rinse runs low, and those
+  in the tunnel are then stranded until it's back or they're run out. The alternative is to keep
+  them in the pile, which would also hold up a rack that there was enough water for.
 
 ## What must always hold
 1. A rack is marked clean only if it got the full wash time and rinse temperature.
@@ -16,7 +22,8 @@
 4. A heater never runs in a tank whose water is too low.
 5. Used water never gets into the final rinse. Tanks overflow only toward the entrance.
 6. No water, heat, soil or detergent appears from nowhere, or vanishes.
-7. If nobody interferes, the pile is cleared when the estimate said it would be.
+7. If nobody interferes, the pile is cleared when the estimate said it would be, provided that what
+   it lists under `assuming` is put right at once.
 8. Only a `RUNOUT` cuts a rack's treatment short.
 
 ## Other rules that a user would notice
@@ -31,6 +38,8 @@
   a tank is over its limit, no rack goes in until the tunnel has emptied. Then, or after a minute
   with no racks, each tank that's over half of its limit is dumped. No dump begins while the water
   is off, or while there's a rack in the tunnel.
+- With an empty tunnel, `limited_by` is `dump` while a dump is due, even if it's waiting for the
+  water to come back. Once the tanks have drained, it's `low_water` until they've refilled.
 - The wash is dosed to 1,500 ppm of detergent, plus a quarter of its soil, at up to 3 g a second.
 - A `RUNOUT` waits for a blocked exit, can't be called off, and does nothing if the tunnel is empty.
   Racks in the pile wait until it's over.

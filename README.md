@@ -57,7 +57,7 @@ A request is one line, of up to 256 bytes. The reply is `OK …` or `ERR reason`
 | `name_taken` | That rack has been fed already. So it's safe to repeat a `FEED` whose reply was lost. |
 | `pile_full` | 1,000 racks have yet to come out. |
 | `unknown_rack` | It was never fed, or its record is older than the latest 100,000. |
-| `busy` | The server is overloaded. Try again. |
+| `busy` | The server has no room for another connection, and closes it, or it stopped during an `ESTIMATE`. Try again. |
 | `bad_command` | The line isn't a request, or a value is out of range. The connection is closed. |
 
 A connection that's silent for a real minute is closed.
@@ -80,18 +80,21 @@ These hold for every sequence of commands. The numbers are those above and in NO
 **Clean racks**
 - A rack is marked clean if, and only if, its record shows the full wash time and rinse temperature,
   and little enough soil. Any other gets the first reason that applies.
-- A rack starts with no wash or rinse time. In each second with the sprays on, it gains a second only
-  if it's in that zone and that tank's water counts. Nothing else changes its times or `rinse_c`.
+- A rack starts as dirty and as warm as its `FEED` said, with no wash or rinse time. In each second
+  with the sprays on, it gains a second only if it's in that zone and that tank's water counts.
+  Nothing else changes its times or `rinse_c`.
 - The sprays only run when the wash and the final rinse are good enough to count, and every rack that
-  comes out has had the full treatment, unless it was run out.
+  comes out has had the full treatment, unless it was run out. Only a `RUNOUT` starts that.
 
 **The belt**
 - While the exit is blocked, no rack moves, goes in or comes out, and only clearing it unblocks it.
 - The machine never loses, repeats or reorders a rack, and one that leaves has a record. Each rack on
   the belt moves at the speed that `STATUS` gave, and leaves when it reaches the end.
 - The belt stops, slows and runs at top speed just when NOTES.md says, and `limited_by` names a cause
-  that's true. Its exact speed between 8 and 25 is only tested. So is that the next rack goes in when
-  there's room, and that a stopped belt does start again.
+  that's true. It says `dump` only while a tank is draining, or is dirty enough to be dumped.
+- The next rack goes in whenever the sprays are on and there's room, unless a dump is due. With an
+  empty tunnel, one goes in just when `STATUS` said that the belt would move.
+- The belt's exact speed between 8 and 25 is only tested. So is that a stopped belt does start again.
 
 **The tanks**
 - A heater is never on, and adds no heat, while its tank is less than half full.
@@ -124,12 +127,15 @@ Besides what's named above: the rates of heating and cleaning, the simulated clo
   its own stopwatch, and that the pile is cleared at exactly the estimated second.
 - src/main.tests sends the server random commands, and compares every reply with that of a second
   machine that gets the same commands at the same seconds.
-- test/run.stet washes 1,000 racks on the built server while 100 clients poll it.
+- test/run.stet washes 1,000 racks on the built server while 100 clients poll it. It also checks that
+  a reply doesn't wait for the estimates that were sent after it.
+- test/busy.stet fills the built server with connections, and checks that the next gets `ERR busy`.
 
-No test overloads the server, so `ERR busy` is neither proved nor tested.
+The `ERR busy` for an `ESTIMATE` that a shutdown interrupts is neither proved nor tested.
 
 ## What's checked at run time
 
 Arithmetic ranges, so the proofs are about the calls that stay within them. A bug that broke one
-while the machine was running would stop the server. An estimate gives up after an hour of simulated
+while the machine was running would stop the server, and so would its heat meter overflowing, after
+some ten years of nonstop washing at `--speed 1000`. An estimate gives up after an hour of simulated
 time for each rack, which would end only that connection.
