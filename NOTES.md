@@ -39,7 +39,8 @@
   with no racks, each tank that's over half of its limit is dumped. No dump begins while the water
   is off, or while there's a rack in the tunnel.
 - With an empty tunnel, `limited_by` is `dump` while a dump is due, even if it's waiting for the
-  water to come back. Once the tanks have drained, it's `low_water` until they've refilled.
+  water to come back. Once the tanks have drained, it's `low_water` until they're three quarters
+  full.
 - The wash is dosed to 1,500 ppm of detergent, plus a quarter of its soil, at up to 3 g a second.
 - A `RUNOUT` waits for a blocked exit, can't be called off, and does nothing if the tunnel is empty.
   Racks in the pile wait until it's over.
