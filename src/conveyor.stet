@@ -91,6 +91,7 @@ pub fn Conveyor.spray(edit self, edit tanks: Tanks) {
   }
 
   for i, slot in @slots {
+    // The racks before `i` have had their second, and the rest are as they were.
     invariant @racks.size == old @racks.size
     invariant every j in i..@racks.size { @racks[j] == old @racks[j] }
     invariant every j in 0..i {
