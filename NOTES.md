@@ -1,30 +1,20 @@
 # Notes
 
 ## Open questions
-- **What are the full wash time and rinse temperature?** SPEC.md gives no numbers. These are modeled
-  on commercial hot-water machines: 40 seconds in wash water of at least 60 °C that has detergent in
-  it, and a final rinse of 10 seconds that is never below 82 °C.
-- **Should the machine survive a restart?** It's a simulation, so it's kept in memory, and a restart
-  gives a new machine. Callers name their own racks, so a name from before a restart is unknown, and
-  is never mistaken for a number that the new machine gave to another rack.
-- **Who may use it?** There's no sign-in. Anyone who can reach the address may send any command.
-- **Should estimates be rationed?** Each one simulates the whole pile, which takes up to 20 ms of a
-  core. None is refused, so when thousands of callers ask at once, they wait for seconds, though
-  other commands don't. The alternative is to say `ERR busy` after some time limit.
-- **Should racks go in while the water is off?** They do, until the final rinse runs low, and those
-  in the tunnel are then stranded until it's back or they're run out. The alternative is to keep
-  them in the pile, which would also hold up a rack that there was enough water for.
+None.
 
 ## What must always hold
 1. A rack is marked clean only if it got the full wash time and rinse temperature.
 2. While the exit is blocked, no rack moves, goes in or comes out.
-3. No rack is lost. Each comes out once, in the order it was fed, with a record of its treatment.
+3. No rack is lost or starved. Each comes out once, with a record of its treatment. At most 50 racks
+   that were fed after it come out before it, all from rushed batches other than its own.
 4. A heater never runs in a tank whose water is too low.
 5. Used water never gets into the final rinse. Tanks overflow only toward the entrance.
 6. No water, heat, soil or detergent appears from nowhere, or vanishes.
-7. If nobody interferes, the pile is cleared when the estimate said it would be, provided that what
-   it lists under `assuming` is put right at once.
+7. If nobody interferes, the last rack of the pile, or of a batch, comes out at the second that its
+   estimate gave, provided that what it lists under `assuming` is put right at once.
 8. Only a `RUNOUT` cuts a rack's treatment short.
+9. A batch's counts and rewashes always agree with what `RACK` says of its racks.
 
 ## Other rules that a user would notice
 - The machine starts full, hot and dosed. The water and detergent for that count as used.
@@ -45,3 +35,10 @@
 - A `RUNOUT` waits for a blocked exit, can't be called off, and does nothing if the tunnel is empty.
   Racks in the pile wait until it's over.
 - A rack that needs rewashing isn't fed again automatically, and has to be fed under a new name.
+- Only moving up changes the order of the racks. It touches the pile alone, so it also works with
+  the exit blocked, with the water off, and during a dump or a run-out.
+- A rushed rack gets the same treatment and verdict as any other, waits for a due dump, and counts
+  toward the limit of 1,000.
+- A refused `FEED` changes nothing, and starts no batch.
+- If a batch's only record is forgotten in the second that another of its racks comes out, it's still
+  the same batch, and stays rushed if it was.
