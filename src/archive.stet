@@ -1,7 +1,8 @@
-// The records of the latest racks to come out, by name.
+// The records of the latest racks to come out, by name, and their totals for each batch.
 import shared_state { Table, Visitor }
 import ./rack { Name }
 import ./record { Record }
+import ./tally { Tally }
 
 pub type Limit = Int where it >= 1
 
@@ -11,7 +12,8 @@ pub type Archive {
   pub readonly limit: Limit,
   pub readonly racks_out: Size = 0,
   records: Table<Name, Record> = Table(),
-  names: Table<Int, Name> = Table(),  // by number
+  names: Table<Int, Name> = Table(),      // by number
+  tallies: Table<Name, Tally> = Table(),  // by batch, for just those that have a record
 }
   // Each of the latest `limit` racks has a record of its own, and no more are kept.
   claim every number in max(@racks_out - @limit, 0)..@racks_out {
@@ -33,9 +35,12 @@ pub fn Archive.visit_tables(edit self, edit visitor: Visitor) {
 
   @records.visit(edit visitor)
   @names.visit(edit visitor)
+  @tallies.visit(edit visitor)
 }
 
 pub fn Archive.find(self, name: Name) -> read Record? { @records.get(name) }
+
+pub fn Archive.tally(self, batch: Name) -> read Tally? { @tallies.get(batch) }
 
 // Whether this rack's record is the one that the next to be added will push out.
 pub spec fn Archive.is_next_forgotten(self, name: Name) -> Bool {
@@ -63,12 +68,26 @@ pub fn Archive.add(edit self, take record: Record) {
 
   if @racks_out >= @limit {
     oldest = @racks_out - @limit
+    remove_from_tally(edit @tallies, @records.at(@names.at(oldest)))
     @records.remove(@names.at(oldest))
     @names.remove(oldest)
   }
 
+  add_to_tally(edit @tallies, record)
   name = copy record.rack.load.name
   @records.put(name, record)
   @names.put(@racks_out, name)
   @racks_out += 1
+}
+
+fn add_to_tally(edit tallies: Table<Name, Tally>, record: Record) {
+  batch = record.rack.load.batch else return
+  tallies.get_or_insert(batch, Tally()).add(record)
+}
+
+fn remove_from_tally(edit tallies: Table<Name, Tally>, oldest: Record) {
+  batch = oldest.rack.load.batch else return
+  edit tally = tallies.at_to_edit(batch)
+  tally.remove_oldest(oldest)
+  if tally.is_empty() { tallies.remove(batch) }
 }

@@ -141,6 +141,28 @@ test "the last rack comes out when the estimate said it would" with scenarios {
   })
 }
 
+test "a batch's racks are counted as they wait, ride the belt and come out" with scenarios {
+  with_server(() => {
+    _ = ask("FEED x 18 40 10 x\nFEED other 18 40 10\nFEED q 1 100 10 x")
+    expect ask("BATCH x") == "OK waiting=1 on_belt=1 clean=0 rewash=0 clean_plates=0 rushed=no"
+
+    wait(5s)
+    expect ask("BATCH x") == "OK waiting=0 on_belt=0 clean=1 rewash=1 clean_plates=18 rushed=no"
+  })
+}
+
+test "a refused rack starts no batch, and an unknown batch leaves the connection open"
+    with scenarios {
+  with_server(() => {
+    expect ask("FEED a 18 40 10\nFEED a 18 40 10 x") == "OK ahead=0\nERR name_taken"
+    for request in ["BATCH"] {
+      expect ask("{request} x\n{request} a") == "ERR unknown_batch\nERR unknown_batch"
+    }
+
+    expect ask("STATUS").starts_with("OK now=")
+  })
+}
+
 // With only a few names, steps often reuse one.
 type Label = a | b | c | d | e | f
 type RealSeconds = Int where 1 <= it <= 4
@@ -239,7 +261,7 @@ test "a rack that several clients feed at once is only taken once" with scenario
 
 test "a line that isn't a command closes the connection" with scenarios {
   with_server(() => {
-    line = each("", "tanks", "TANKS now", "x".repeat(300))
+    line = each("", "tanks", "TANKS now", "x".repeat(300), "BATCH x y", "FEED b 18 40 10 x!")
     reply = write_bytes("kitchen", "{line}\nTANKS\n", 1s)
     expect reply.bytes() == "ERR bad_command\n"
     expect reply.is_closed()

@@ -11,7 +11,13 @@ pub type SoilGrams = Int where 0 <= it <= 500
 pub type Celsius = Int where 0 <= it <= 60
 
 // What the kitchen says about a rack. The soil is the total on all of its plates.
-pub data Load { name: Name, plates: Plates, soil_grams: SoilGrams, celsius: Celsius }
+pub data Load {
+  name: Name,
+  plates: Plates,
+  soil_grams: SoilGrams,
+  celsius: Celsius,
+  batch: Name? = none,
+}
 
 // A rack and a plate each hold as much heat as this much water.
 const rack_equivalent_ml = 800

@@ -5,7 +5,7 @@ import ./conveyor
 import ./estimate { Estimate }
 import ./machine { Machine }
 import ./record { Record, Verdict }
-import ./state { Whereabouts }
+import ./state { Progress, Whereabouts }
 import ./tank { Tank }
 import ./tanks { Tanks }
 import ./water { Amount, degree }
@@ -75,6 +75,12 @@ fn verdict_fields(verdict: Verdict) -> Text {
     :undertreated(shortfall) => "verdict=rewash reason={shortfall.name}"
     :still_soiled => "verdict=rewash reason=still_soiled"
   }
+}
+
+pub fn batch_counts(progress: Progress) -> Text {
+  finished = progress.finished
+  "OK waiting={progress.waiting} on_belt={progress.on_belt} clean={finished.clean}"
+    + " rewash={finished.rewash} clean_plates={finished.clean_plates} rushed=no"
 }
 
 pub fn tank_list(tanks: Tanks) -> Text {

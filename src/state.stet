@@ -2,10 +2,11 @@
 // state stays as it was and the other connections carry on.
 import shared_state { SharedState, Visitor }
 import ./archive { Archive }
-import ./conveyor { Slot }
+import ./conveyor { Conveyor, Slot }
 import ./machine { Event, Machine }
 import ./rack { Load, Name }
 import ./record { Record }
+import ./tally { Tally }
 
 const max_unfinished_racks = 1000
 const max_records = 100_000
@@ -66,6 +67,23 @@ pub fn State.locate(self, name: Name) -> Whereabouts? {
 
 spec fn State.knows(self, name: Name) -> Bool {
   @archive.find(name) is not none or @machine.conveyor.loads().any(load => load.name == name)
+}
+
+// A batch is known for just as long as one of its racks is.
+fn is_known(batch: Name, conveyor: Conveyor, archive: Archive) -> Bool {
+  archive.tally(batch) is not none or conveyor.racks.any(rack => rack.load.batch == batch)
+}
+
+pub data Progress { waiting: Size, on_belt: Size, finished: Tally }
+
+pub fn State.progress(self, batch: Name) -> Progress? {
+  conveyor = @machine.conveyor
+  if not is_known(batch, conveyor, @archive) { return none }
+  Progress {
+    waiting: conveyor.racks[conveyor.slots.size..].count(rack => rack.load.batch == batch),
+    on_belt: conveyor.racks[..conveyor.slots.size].count(rack => rack.load.batch == batch),
+    finished: @archive.tally(batch) else Tally(),
+  }
 }
 
 // Returns the number of racks that will come out before this one.

@@ -1,11 +1,14 @@
-fn load(name: Name) -> Load { Load { name, plates: 18, soil_grams: 60, celsius: 15 } }
+fn load(name: Name, batch: Name? = none) -> Load {
+  Load { name, plates: 18, soil_grams: 60, celsius: 15, batch }
+}
 
 test "a full pile refuses racks until one comes out" {
   var state = State {}
   for i in 0..1000 { expect state.feed(load("r{i}")) == i }
 
   expect state.feed(load("extra")) fails :pile_full
-  expect state.locate("extra") is none
+  expect state.feed(load("extra", "x")) fails :pile_full
+  expect state.locate("extra") is none and state.progress("x") is none
 
   while state.locate("r0") is not some(:finished(_)) { state.run(1) }
 
@@ -33,4 +36,26 @@ test "the latest 100,000 records are kept" {
   state.run(600)
   expect state.locate("r0") is none
   expect state.locate("r1") is some(:finished(_)) and state.locate("r100000") is some(:finished(_))
+}
+
+fn State.wash(edit self, load: Load) {
+  _ = @feed(load)
+  while not @machine.conveyor.racks.is_empty() { @run(1) }
+}
+
+fn soiled(name: Name, batch: Name) -> Load {
+  Load { name, plates: 1, soil_grams: 100, celsius: 10, batch }
+}
+
+test "a batch counts just the racks that are still known, and is forgotten with the last" {
+  var state = State { archive: Archive(2) }
+  state.wash(load("a", "x"))
+  state.wash(soiled("b", "x"))
+  expect state.progress("x")?.finished is some(Tally { clean: 1, rewash: 1, clean_plates: 18, .. })
+
+  state.wash(load("c"))
+  expect state.progress("x")?.finished is some(Tally { clean: 0, rewash: 1, clean_plates: 0, .. })
+
+  state.wash(load("d"))
+  expect state.progress("x") is none
 }

@@ -10,6 +10,7 @@ import ./replies
 import ./state { Shared }
 
 const max_line_size = 256
+const unknown_batch = "ERR unknown_batch"
 
 pub const options: listener.Options = listener.Options {
   files_per_connection: 0,
@@ -44,6 +45,10 @@ fn run_command(command: Command) -> Text {
     :rack(name) => {
       place = shared_state.read(Shared, state => state.locate(name)) else return "ERR unknown_rack"
       replies.whereabouts(place)
+    }
+    :batch(batch) => {
+      progress = shared_state.read(Shared, state => state.progress(batch)) else return unknown_batch
+      replies.batch_counts(progress)
     }
     :tanks => shared_state.read(Shared, state => replies.tank_list(state.machine.tanks))
     :status => shared_state.read(Shared, state => replies.status(state.machine))
