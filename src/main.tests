@@ -145,9 +145,11 @@ test "a batch's racks are counted as they wait, ride the belt and come out" with
   with_server(() => {
     _ = ask("FEED x 18 40 10 x\nFEED other 18 40 10\nFEED q 1 100 10 x")
     expect ask("BATCH x") == "OK waiting=1 on_belt=1 clean=0 rewash=0 clean_plates=0 rushed=no"
+    expect ask("REWASHES x") == "OK 0"
 
     wait(5s)
     expect ask("BATCH x") == "OK waiting=0 on_belt=0 clean=1 rewash=1 clean_plates=18 rushed=no"
+    expect ask("REWASHES x") == "OK 1\nrack=q reason=still_soiled"
   })
 }
 
@@ -155,7 +157,7 @@ test "a refused rack starts no batch, and an unknown batch leaves the connection
     with scenarios {
   with_server(() => {
     expect ask("FEED a 18 40 10\nFEED a 18 40 10 x") == "OK ahead=0\nERR name_taken"
-    for request in ["BATCH"] {
+    for request in ["BATCH", "REWASHES"] {
       expect ask("{request} x\n{request} a") == "ERR unknown_batch\nERR unknown_batch"
     }
 

@@ -2,7 +2,15 @@
 import ./machine { Event }
 import ./rack { Celsius, Load, Name, Plates, SoilGrams }
 
-pub type Command = feed(Load) | rack(Name) | batch(Name) | tanks | status | estimate | event(Event)
+pub type Command =
+  | feed(Load)
+  | rack(Name)
+  | batch(Name)
+  | rewashes(Name)
+  | tanks
+  | status
+  | estimate
+  | event(Event)
 
 // Returns none if the line isn't a command, or has a value that's out of range.
 pub fn parse(line: [u8]) -> Command? {
@@ -13,6 +21,7 @@ pub fn parse(line: [u8]) -> Command? {
       :feed(Load { ..try parse_load(name, plates, soil_grams, celsius), batch: try Name.of(batch) })
     ["RACK", name] => :rack(try Name.of(name))
     ["BATCH", batch] => :batch(try Name.of(batch))
+    ["REWASHES", batch] => :rewashes(try Name.of(batch))
     ["TANKS"] => :tanks
     ["STATUS"] => :status
     ["ESTIMATE"] => :estimate

@@ -6,6 +6,7 @@ import ./estimate { Estimate }
 import ./machine { Machine }
 import ./record { Record, Verdict }
 import ./state { Progress, Whereabouts }
+import ./tally { Rewash }
 import ./tank { Tank }
 import ./tanks { Tanks }
 import ./water { Amount, degree }
@@ -70,10 +71,14 @@ fn record_fields(record: Record) -> Text {
 }
 
 fn verdict_fields(verdict: Verdict) -> Text {
+  "verdict=rewash reason={rewash_reason(verdict) else return "verdict=clean"}"
+}
+
+fn rewash_reason(verdict: Verdict) -> Str? {
   match verdict {
-    :clean => "verdict=clean"
-    :undertreated(shortfall) => "verdict=rewash reason={shortfall.name}"
-    :still_soiled => "verdict=rewash reason=still_soiled"
+    :clean => none
+    :undertreated(shortfall) => shortfall.name
+    :still_soiled => "still_soiled"
   }
 }
 
@@ -81,6 +86,16 @@ pub fn batch_counts(progress: Progress) -> Text {
   finished = progress.finished
   "OK waiting={progress.waiting} on_belt={progress.on_belt} clean={finished.clean}"
     + " rewash={finished.rewash} clean_plates={finished.clean_plates} rushed=no"
+}
+
+pub fn rewash_list(rewashes: [Rewash]) -> Text {
+  var text = "OK {rewashes.size}"
+  for rewash in rewashes {
+    reason = rewash_reason(rewash.verdict) else panic("a clean rack is never listed")
+    text.add("\nrack={rewash.rack} reason={reason}")
+  }
+
+  text
 }
 
 pub fn tank_list(tanks: Tanks) -> Text {

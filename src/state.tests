@@ -43,14 +43,18 @@ fn State.wash(edit self, load: Load) {
   while not @machine.conveyor.racks.is_empty() { @run(1) }
 }
 
-fn soiled(name: Name, batch: Name) -> Load {
-  Load { name, plates: 1, soil_grams: 100, celsius: 10, batch }
+// Soil doesn't make sure of a rewash, since dirty water slows the belt.
+fn State.run_out(edit self, load: Load) {
+  _ = @feed(load)
+  while @machine.conveyor.slots.is_empty() { @run(1) }
+  @handle(:run_out)
+  while not @machine.conveyor.racks.is_empty() { @run(1) }
 }
 
 test "a batch counts just the racks that are still known, and is forgotten with the last" {
   var state = State { archive: Archive(2) }
   state.wash(load("a", "x"))
-  state.wash(soiled("b", "x"))
+  state.run_out(load("b", "x"))
   expect state.progress("x")?.finished is some(Tally { clean: 1, rewash: 1, clean_plates: 18, .. })
 
   state.wash(load("c"))
@@ -58,4 +62,24 @@ test "a batch counts just the racks that are still known, and is forgotten with 
 
   state.wash(load("d"))
   expect state.progress("x") is none
+}
+
+fn State.rewashed_names(self, batch: Name) -> List<Name> {
+  progress = @progress(batch) else panic("the batch is known")
+  progress.finished.latest_rewashes.map(rewash => rewash.rack)
+}
+
+test "the latest 100 rewashes are listed, until their records are forgotten" {
+  var state = State { archive: Archive(103) }
+  names = List.filled_by(103, i => Name("r{i}"))
+  for i, name in names {
+    state.run_out(load(name, "x"))
+    expect state.rewashed_names("x") == names[..i + 1].last_items(100)
+  }
+
+  for i in 1..103 {
+    state.wash(load("other{i}"))
+    expect state.rewashed_names("x") == names[i..].last_items(100)
+    expect state.progress("x")?.finished.rewash == 103 - i
+  }
 }

@@ -50,6 +50,10 @@ fn run_command(command: Command) -> Text {
       progress = shared_state.read(Shared, state => state.progress(batch)) else return unknown_batch
       replies.batch_counts(progress)
     }
+    :rewashes(batch) => {
+      progress = shared_state.read(Shared, state => state.progress(batch)) else return unknown_batch
+      replies.rewash_list(progress.finished.latest_rewashes)
+    }
     :tanks => shared_state.read(Shared, state => replies.tank_list(state.machine.tanks))
     :status => shared_state.read(Shared, state => replies.status(state.machine))
     :estimate => {

@@ -1,10 +1,16 @@
 // Running totals of one batch's records, so that asking about a batch doesn't search the archive.
-import ./record { Record }
+import ./rack { Name }
+import ./record { Record, Verdict }
+
+const max_listed_rewashes = 100
+
+pub data Rewash { rack: Name, verdict: Verdict }
 
 pub type Tally {
   pub readonly clean: Size = 0,
   pub readonly rewash: Size = 0,
   pub readonly clean_plates: Size = 0,
+  pub readonly latest_rewashes: List<Rewash> = [],  // in the order they came out
 }
 
 pub fn Tally.new() -> Tally { Tally {} }
@@ -17,6 +23,8 @@ pub fn Tally.add(edit self, record: Record) {
     @clean_plates += record.rack.load.plates
   } else {
     @rewash += 1
+    if @latest_rewashes.size == max_listed_rewashes { _ = @latest_rewashes.remove(0) }
+    @latest_rewashes.push(Rewash { rack: record.rack.load.name, verdict: record.verdict })
   }
 }
 
@@ -25,6 +33,8 @@ pub fn Tally.remove_oldest(edit self, record: Record) {
     @clean -= 1
     @clean_plates -= record.rack.load.plates
   } else {
+    // The oldest rewash is only listed if they all are.
+    if @rewash <= max_listed_rewashes { _ = @latest_rewashes.remove(0) }
     @rewash -= 1
   }
 }
