@@ -59,3 +59,10 @@ test "an estimate allows for a tank that went cold while it was refilling" {
 
   expect machine.now == estimate.clear_at and estimate.clear_at - estimate.made_at > 600
 }
+
+test "a batch of one rack may wait for over an hour behind the others" {
+  var machine = machine_with(200, 10)
+  machine.feed(Load { name: "last", plates: 6, soil_grams: 10, celsius: 30, batch: "x" })
+  expect of(machine, "x") == Estimate { ..of(machine), racks: 1 }
+  expect of(machine, "x").clear_at > 3600
+}

@@ -153,11 +153,26 @@ test "a batch's racks are counted as they wait, ride the belt and come out" with
   })
 }
 
+test "a batch's last rack comes out when its estimate said it would" with scenarios {
+  with_server(() => {
+    _ = ask("FEED x1 18 40 10 x\nFEED a 18 400 10\nFEED x2 18 40 10 x\nFEED b 18 40 10")
+    estimate = ask("ESTIMATE x")
+    expect estimate.starts_with("OK racks=2 ") and estimate.ends_with(" assuming=nothing")
+
+    wait(Duration.from_seconds(number(estimate, "seconds") / 60 + 1))
+    expect number(ask("RACK x2"), "left_at") == number(estimate, "clear_at")
+
+    finished = ask("EXIT BLOCKED\nWATER OFF\nESTIMATE x")
+    expect finished.starts_with("OK\nOK\nOK racks=0 seconds=0 ")
+    expect finished.ends_with(" assuming=exit_clear,water_on")
+  })
+}
+
 test "a refused rack starts no batch, and an unknown batch leaves the connection open"
     with scenarios {
   with_server(() => {
     expect ask("FEED a 18 40 10\nFEED a 18 40 10 x") == "OK ahead=0\nERR name_taken"
-    for request in ["BATCH", "REWASHES"] {
+    for request in ["BATCH", "REWASHES", "ESTIMATE"] {
       expect ask("{request} x\n{request} a") == "ERR unknown_batch\nERR unknown_batch"
     }
 

@@ -9,7 +9,7 @@ pub type Command =
   | rewashes(Name)
   | tanks
   | status
-  | estimate
+  | estimate(batch: Name?)
   | event(Event)
 
 // Returns none if the line isn't a command, or has a value that's out of range.
@@ -24,7 +24,8 @@ pub fn parse(line: [u8]) -> Command? {
     ["REWASHES", batch] => :rewashes(try Name.of(batch))
     ["TANKS"] => :tanks
     ["STATUS"] => :status
-    ["ESTIMATE"] => :estimate
+    ["ESTIMATE"] => :estimate(none)
+    ["ESTIMATE", batch] => :estimate(try Name.of(batch))
     ["EXIT", "BLOCKED"] => :event(:exit_blocked)
     ["EXIT", "CLEAR"] => :event(:exit_cleared)
     ["WATER", "OFF"] => :event(:water_off)

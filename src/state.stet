@@ -86,6 +86,12 @@ pub fn State.progress(self, batch: Name) -> Progress? {
   }
 }
 
+// Returns a copy of the machine to make an estimate from, or none if the batch is unknown.
+pub fn State.machine_for(self, batch: Name?) -> Machine? {
+  if batch is some(name) and not is_known(name, @machine.conveyor, @archive) { return none }
+  @machine
+}
+
 // Returns the number of racks that will come out before this one.
 pub fn State.feed(edit self, load: Load) -> Size fails Refusal {
   claim if (old self).knows(load.name) {

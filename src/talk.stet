@@ -28,7 +28,7 @@ pub fn handle_connection(edit connection: listener.Connection) {
     command = protocol.parse(line) else return connection.send("ERR bad_command\n")
 
     // `send` holds replies back while more lines are waiting, and an estimate can take a while.
-    if command is :estimate { connection.flush() }
+    if command is :estimate(_) { connection.flush() }
     connection.send("{run_command(command)}\n")
   }
 }
@@ -56,10 +56,12 @@ fn run_command(command: Command) -> Text {
     }
     :tanks => shared_state.read(Shared, state => replies.tank_list(state.machine.tanks))
     :status => shared_state.read(Shared, state => replies.status(state.machine))
-    :estimate => {
+    :estimate(batch) => {
+      machine =
+        shared_state.read(Shared, state => state.machine_for(batch)) else return unknown_batch
+
       // A long pile takes a while to simulate, so that's done on another thread.
-      machine = shared_state.read(Shared, state => state.machine)
-      replies.forecast(cores.compute(() => estimate.of(machine)) else return "ERR busy")
+      replies.forecast(cores.compute(() => estimate.of(machine, batch)) else return "ERR busy")
     }
     :event(event) => {
       shared_state.change(Shared, (state, _) => state.handle(event))
