@@ -1,6 +1,7 @@
 // Keeps track of every rack that hasn't come out yet, whether it's in the pile or on the belt.
 import ./rack { Load, Name, Rack }
 import ./record { Record }
+import ./rushing { Rushed }
 import ./tank { Zone }
 import ./tanks { Tanks }
 import ./treatment
@@ -18,8 +19,8 @@ pub type BeltSpeed = Int where 0 <= it <= top_speed
 // A rack's place on the belt. Its position is how far its middle is from the entrance.
 pub data Slot { position_mm: Int, entered_at: Int }
 
-// All racks are in one list, in the order they were fed, so none is ever handed from the pile to
-// the belt. `slots[i]` is where `racks[i]` is, and the racks that have no slot are the pile.
+// All racks are in one list, in the order they will come out, so none is ever handed from the pile
+// to the belt. `slots[i]` is where `racks[i]` is, and the racks that have no slot are the pile.
 pub type Conveyor { pub readonly racks: List<Rack> = [], pub readonly slots: List<Slot> = [] }
   claim @slots.size <= @racks.size
   claim every slot in @slots { 0 <= slot.position_mm < tunnel_length_mm }
@@ -60,6 +61,20 @@ pub fn Conveyor.feed(edit self, take rack: Rack) {
   proved require rack.treatment.is_blank()
 
   @racks.push(rack)
+}
+
+// Moves the waiting rack at `from` past all the racks that it may pass, and returns its new index.
+pub fn Conveyor.move_up(edit self, from: Size, rushed: Rushed) -> Size {
+  proved require @slots.size <= from < @racks.size and rushed.has(@racks[from].load.batch)
+
+  var place = from
+  while place > @slots.size and rushing.can_be_passed(@racks[place - 1], rushed) {
+    @racks[place - 1].note_passed()
+    @racks.swap(place - 1, place)
+    place -= 1
+  }
+
+  place
 }
 
 // Whether a rack is waiting, and the one before it has gone its own length into the tunnel.

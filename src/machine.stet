@@ -6,6 +6,7 @@ import ./dumping { DumpPlan }
 import ./meters { Meters }
 import ./rack { Load, Rack }
 import ./record { Record }
+import ./rushing { Rushed }
 import ./tank { Zone }
 import ./tanks { Tanks }
 import ./water { Quantity }
@@ -28,14 +29,16 @@ pub type Machine {
   claim if @tanks.is_draining() { @conveyor.slots.is_empty() }
   // A run-out ends when the tunnel is empty. Outside of one, no rack falls behind in its treatment.
   claim if @is_running_out { not @conveyor.slots.is_empty() } else { @conveyor.is_on_track(0) }
-  // Only time moves or treats a rack, or changes a tank. Any other method can just add to the pile.
+  // Only time moves or treats a rack, or changes a tank. Any other method can just change the pile.
   claim every method except [tick] {
     @now == old @now
       and @tanks == old @tanks
       and @dump_plan == old @dump_plan
       and @conveyor.slots == old @conveyor.slots
-      and (old @conveyor.racks).is_prefix_of(@conveyor.racks)
+      and (old @conveyor.racks)[..@conveyor.slots.size].is_prefix_of(@conveyor.racks)
   }
+  // Only moving up changes the order of the pile.
+  claim every method except [tick, move_up] { (old @conveyor.racks).is_prefix_of(@conveyor.racks) }
   claim every method except [handle] { @is_left_alone_since(old self) }
 
 // Only the kitchen blocks or clears the exit, turns the water off or on, and starts a run-out.
@@ -63,7 +66,15 @@ pub fn Machine.feed(edit self, load: Load) {
   @conveyor.feed(rack)
 }
 
-// What the kitchen can do to the machine, apart from feeding it.
+// Moves a rushed rack up the pile, and returns the number of racks that are then ahead of it.
+pub fn Machine.move_up(edit self, from: Size, rushed: Rushed) -> Size {
+  proved require @conveyor.slots.size <= from < @conveyor.racks.size
+  proved require rushed.has(@conveyor.racks[from].load.batch)
+
+  @conveyor.move_up(from, rushed)
+}
+
+// What the kitchen can do to the machine, apart from feeding it and ordering its pile.
 pub type Event =
   | exit_blocked
   | exit_cleared
@@ -131,7 +142,7 @@ pub fn Machine.tick(edit self) -> Record? {
 
   claim @now == old @now + 1
 
-  // No rack is lost, repeated or overtaken. Only the oldest can leave, and only with its record.
+  // No rack is lost, repeated or overtaken. Only the first can leave, and only with its record.
   claim match result {
     some(record) => old @conveyor.loads() == [record.rack.load] + @conveyor.loads()
     none => @conveyor.loads() == old @conveyor.loads()

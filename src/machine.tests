@@ -1,4 +1,4 @@
-import ./rack { Celsius, Plates, SoilGrams }
+import ./rack { Celsius, Name, Plates, SoilGrams }
 import ./record { Verdict }
 import ./water { Water, degree }
 
@@ -257,4 +257,52 @@ test "a run-out waits for a blocked exit, and leaves the pile to be washed" {
   machine.handle(:exit_cleared)
   are_clean = machine.run_until_clear().map(record => record.verdict is :clean)
   expect are_clean == [false, false, true, true]
+}
+
+// Feeds a rack to a rushed batch, and returns the number of racks that are then ahead of it.
+fn Machine.feed_rushed(edit self, name: Name) -> Size {
+  var rushed = Rushed()
+  rushed.add("x")
+  @feed(Load { name, plates: 18, soil_grams: 40, celsius: 10, batch: "x" })
+  @move_up(@conveyor.racks.size - 1, rushed)
+}
+
+test "a rushed rack goes to the front of the pile, whatever is holding the belt" {
+  var machine = Machine()
+  machine.feed_racks(5)
+  _ = machine.run(30)
+  machine.handle(each(Event.all))
+  belt = copy machine.conveyor.slots
+  expect machine.feed_rushed("x1") == 2 and machine.feed_rushed("x2") == 3
+  expect machine.conveyor.slots == belt
+
+  machine.handle(:exit_cleared)
+  machine.handle(:water_on)
+  records = machine.run_until_clear()
+  expect records.map(record => record.rack.load.name)
+    == ["r0-0", "r0-1", "x1", "x2", "r0-2", "r0-3", "r0-4"]
+  expect records[2..].all(record => record.verdict is :clean)
+}
+
+test "a rushed rack waits for a dump that's due" {
+  var machine = Machine()
+  machine.feed_racks(12, soil_grams: 400)
+  while not machine.dump_plan.is_due { _ = machine.run(1) }
+
+  expect machine.feed_rushed("x1") == machine.conveyor.slots.size
+  while not machine.tanks.wash.is_draining { _ = machine.run(1) }
+
+  expect machine.conveyor.slots.is_empty() and machine.conveyor.find("x1") == 0
+  expect machine.feed_rushed("x2") == 1
+}
+
+test "a rack is passed 50 times in all, even by racks that have since come out" {
+  var machine = Machine()
+  machine.feed_racks(1)
+  for i in 0..50 {
+    expect machine.feed_rushed("x{i}") == machine.conveyor.racks.size - 2
+    while machine.conveyor.pile_size() > 1 { _ = machine.run(1) }
+  }
+
+  expect machine.feed_rushed("x50") == machine.conveyor.racks.size - 1
 }

@@ -29,6 +29,7 @@ const film_ml = 150
 pub type Rack {
   pub readonly load: Load,
   pub readonly fed_at: Int,
+  pub readonly times_passed: Size = 0,  // by rushed racks, while it was in the pile
   pub readonly treatment: Treatment = Treatment(),
   heat: Amount,        // in the rack and its plates
   stuck_soil: Amount,  // mg
@@ -47,10 +48,13 @@ pub fn Rack.new(load: Load, now: Int) -> Rack {
 pub spec fn Rack.is_as_fed(self, load: Load, now: Int) -> Bool {
   @load == load
     and @fed_at == now
+    and @times_passed == 0
     and @film == Water {}
     and @stuck_soil == 1000 * load.soil_grams
     and @temperature() == 1000 * load.celsius
 }
+
+pub fn Rack.note_passed(edit self) { @times_passed += 1 }
 
 fn Load.equivalent_ml(self) -> Amount { rack_equivalent_ml + @plates * plate_equivalent_ml }
 
