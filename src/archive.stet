@@ -47,8 +47,9 @@ pub spec fn Archive.is_next_forgotten(self, name: Name) -> Bool {
   @racks_out >= @limit and @names.get(@racks_out - @limit) == name
 }
 
-// Saves a record, and forgets the oldest if there are then more than `limit`.
-pub fn Archive.add(edit self, take record: Record) {
+// Saves a record, and forgets the oldest if there are then more than `limit`. Returns the batch
+// of the one that was forgotten, if it had one.
+pub fn Archive.add(edit self, take record: Record) -> Name? {
   proved require @find(record.rack.load.name) is none
 
   claim @racks_out == old @racks_out + 1 and @names.get(old @racks_out) == record.rack.load.name
@@ -66,8 +67,10 @@ pub fn Archive.add(edit self, take record: Record) {
     @names.get(number) == (old @names).get(number)
   }
 
+  var forgotten_batch: Name? = none
   if @racks_out >= @limit {
     oldest = @racks_out - @limit
+    forgotten_batch = @records.at(@names.at(oldest)).rack.load.batch
     remove_from_tally(edit @tallies, @records.at(@names.at(oldest)))
     @records.remove(@names.at(oldest))
     @names.remove(oldest)
@@ -78,6 +81,7 @@ pub fn Archive.add(edit self, take record: Record) {
   @records.put(name, record)
   @names.put(@racks_out, name)
   @racks_out += 1
+  forgotten_batch
 }
 
 fn add_to_tally(edit tallies: Table<Name, Tally>, record: Record) {

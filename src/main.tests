@@ -172,7 +172,7 @@ test "a refused rack starts no batch, and an unknown batch leaves the connection
     with scenarios {
   with_server(() => {
     expect ask("FEED a 18 40 10\nFEED a 18 40 10 x") == "OK ahead=0\nERR name_taken"
-    for request in ["BATCH", "REWASHES", "ESTIMATE"] {
+    for request in ["BATCH", "REWASHES", "ESTIMATE", "RUSH"] {
       expect ask("{request} x\n{request} a") == "ERR unknown_batch\nERR unknown_batch"
     }
 
@@ -276,9 +276,28 @@ test "a rack that several clients feed at once is only taken once" with scenario
   })
 }
 
+test "a batch that's rushed while others feed it ends up in front, in the order fed"
+    with scenarios {
+  with_server(() => {
+    _ = ask("EXIT BLOCKED\nFEED a 18 40 10\nFEED x0 18 40 10 x")
+    lines = ["RUSH x", "FEED x1 18 40 10 x", "RUSH x", "FEED x2 18 40 10 x"]
+    replies = simulate(only: [], () => tasks.map_index(4, i => ask(lines[i], "c{i}")))
+    expect (replies[0] == "OK moved=0") != (replies[2] == "OK moved=0")
+
+    // A rack that was fed before the rush was told that `a` was ahead of it, and then moved.
+    moved = number(replies[0], "moved") + number(replies[2], "moved")
+    places = ["x0", "x1", "x2", "a"].map(name => number(ask("RACK {name}"), "ahead"))
+    expect places is [0, 1, 2, 3] | [0, 2, 1, 3]
+    for (reply, place) in [(replies[1], places[1]), (replies[3], places[2])] {
+      expect number(reply, "ahead") == place + Int(place < moved)
+    }
+  })
+}
+
 test "a line that isn't a command closes the connection" with scenarios {
   with_server(() => {
-    line = each("", "tanks", "TANKS now", "x".repeat(300), "BATCH x y", "FEED b 18 40 10 x!")
+    line =
+      each("", "tanks", "TANKS now", "x".repeat(300), "RUSH", "BATCH x y", "FEED b 18 40 10 x!")
     reply = write_bytes("kitchen", "{line}\nTANKS\n", 1s)
     expect reply.bytes() == "ERR bad_command\n"
     expect reply.is_closed()

@@ -7,6 +7,7 @@ pub type Command =
   | rack(Name)
   | batch(Name)
   | rewashes(Name)
+  | rush(Name)
   | tanks
   | status
   | estimate(batch: Name?)
@@ -22,6 +23,7 @@ pub fn parse(line: [u8]) -> Command? {
     ["RACK", name] => :rack(try Name.of(name))
     ["BATCH", batch] => :batch(try Name.of(batch))
     ["REWASHES", batch] => :rewashes(try Name.of(batch))
+    ["RUSH", batch] => :rush(try Name.of(batch))
     ["TANKS"] => :tanks
     ["STATUS"] => :status
     ["ESTIMATE"] => :estimate(none)

@@ -85,7 +85,8 @@ fn rewash_reason(verdict: Verdict) -> Str? {
 pub fn batch_counts(progress: Progress) -> Text {
   finished = progress.finished
   "OK waiting={progress.waiting} on_belt={progress.on_belt} clean={finished.clean}"
-    + " rewash={finished.rewash} clean_plates={finished.clean_plates} rushed=no"
+    + " rewash={finished.rewash} clean_plates={finished.clean_plates}"
+    + " rushed={if progress.is_rushed { "yes" } else { "no" }}"
 }
 
 pub fn rewash_list(rewashes: [Rewash]) -> Text {

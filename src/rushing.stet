@@ -16,6 +16,8 @@ pub fn Rushed.has(self, batch: Name?) -> Bool { batch is some(name) and @batches
 
 pub fn Rushed.add(edit self, batch: Name) { @batches.put(batch, ()) }
 
+pub fn Rushed.remove(edit self, batch: Name) { @batches.remove(batch) }
+
 pub fn can_be_passed(rack: Rack, rushed: Rushed) -> Bool {
   rack.times_passed < max_times_passed and not rushed.has(rack.load.batch)
 }

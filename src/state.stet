@@ -6,6 +6,7 @@ import ./conveyor { Conveyor, Slot }
 import ./machine { Event, Machine }
 import ./rack { Load, Name }
 import ./record { Record }
+import ./rushing { Rushed }
 import ./tally { Tally }
 
 const max_unfinished_racks = 1000
@@ -16,6 +17,7 @@ pub shared port Shared = SharedState<State>
 pub type State {
   pub readonly machine: Machine = Machine(),
   archive: Archive = Archive(max_records),
+  rushed: Rushed = Rushed(),
 }
   // A name means one rack, so a rack in the machine is never mistaken for one that's already clean.
   claim every load in @machine.conveyor.loads() { @archive.find(load.name) is none }
@@ -37,7 +39,10 @@ spec fn are_names_distinct(loads: [Load]) -> Bool {
   }
 }
 
-fn State.visit_tables(edit self, edit visitor: Visitor) { @archive.visit_tables(edit visitor) }
+fn State.visit_tables(edit self, edit visitor: Visitor) {
+  @archive.visit_tables(edit visitor)
+  @rushed.visit_tables(edit visitor)
+}
 
 pub fn new() -> SharedState<State> { shared_state.new(State {}, State.visit_tables) }
 
@@ -74,7 +79,7 @@ fn is_known(batch: Name, conveyor: Conveyor, archive: Archive) -> Bool {
   archive.tally(batch) is not none or conveyor.racks.any(rack => rack.load.batch == batch)
 }
 
-pub data Progress { waiting: Size, on_belt: Size, finished: Tally }
+pub data Progress { waiting: Size, on_belt: Size, finished: Tally, is_rushed: Bool }
 
 pub fn State.progress(self, batch: Name) -> Progress? {
   conveyor = @machine.conveyor
@@ -83,6 +88,7 @@ pub fn State.progress(self, batch: Name) -> Progress? {
     waiting: conveyor.racks[conveyor.slots.size..].count(rack => rack.load.batch == batch),
     on_belt: conveyor.racks[..conveyor.slots.size].count(rack => rack.load.batch == batch),
     finished: @archive.tally(batch) else Tally(),
+    is_rushed: @rushed.has(batch),
   }
 }
 
@@ -98,6 +104,13 @@ pub fn State.feed(edit self, load: Load) -> Size fails Refusal {
     fails Refusal.name_taken
   } else if old @machine.conveyor.racks.size >= 1000 {
     fails Refusal.pile_full
+  } else if @rushed.has(load.batch) {
+    succeeds
+      and @machine.conveyor.slots.size <= result <= old @machine.conveyor.racks.size
+      and @machine.conveyor.loads()
+        == (old @machine.conveyor.loads())[..result]
+          + [load]
+          + (old @machine.conveyor.loads())[result..]
   } else {
     succeeds
       and result == old @machine.conveyor.racks.size
@@ -111,7 +124,23 @@ pub fn State.feed(edit self, load: Load) -> Size fails Refusal {
   racks_ahead = @machine.conveyor.racks.size
   if racks_ahead >= max_unfinished_racks { fail Refusal.pile_full }
   @machine.feed(load)
-  racks_ahead
+  if @rushed.has(load.batch) { @machine.move_up(racks_ahead, @rushed) } else { racks_ahead }
+}
+
+// Returns the number of racks that gained a place, or none if the batch is unknown.
+pub fn State.rush(edit self, batch: Name) -> Size? {
+  if not is_known(batch, @machine.conveyor, @archive) { return none }
+  if @rushed.has(batch) { return 0 }
+  @rushed.add(batch)
+
+  // A rack that moves up leaves those that were behind it where they are.
+  var moved: Size = 0
+  for i in @machine.conveyor.slots.size..@machine.conveyor.racks.size {
+    if @machine.conveyor.racks[i].load.batch != batch { continue }
+    if @machine.move_up(i, @rushed) < i { moved += 1 }
+  }
+
+  moved
 }
 
 pub fn State.handle(edit self, event: Event) {
@@ -143,5 +172,7 @@ fn State.tick(edit self) {
     }
   }
 
-  if @machine.tick() is some(record) { @archive.add(record) }
+  record = @machine.tick() else return
+  batch = @archive.add(record) else return
+  if not is_known(batch, @machine.conveyor, @archive) { @rushed.remove(batch) }
 }

@@ -83,3 +83,24 @@ test "the latest 100 rewashes are listed, until their records are forgotten" {
     expect state.progress("x")?.finished.rewash == 103 - i
   }
 }
+
+test "a batch stays rushed when its last record is forgotten, if another of its racks is known" {
+  var state = State { archive: Archive(1) }
+  state.wash(load("x1", "x"))
+  expect state.rush("x") == 0
+
+  // x1 is forgotten while x2 is on the belt, or else in the second that x2 comes out.
+  if each(true, false) {
+    _ = state.feed(load("a"))
+    state.run(1)
+  }
+
+  state.wash(load("x2", "x"))
+  expect state.locate("x1") is none and state.progress("x")?.is_rushed == true
+
+  state.wash(load("b"))
+  expect state.rush("x") is none
+
+  state.wash(load("x3", "x"))
+  expect state.progress("x")?.is_rushed == false
+}

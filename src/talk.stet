@@ -54,6 +54,10 @@ fn run_command(command: Command) -> Text {
       progress = shared_state.read(Shared, state => state.progress(batch)) else return unknown_batch
       replies.rewash_list(progress.finished.latest_rewashes)
     }
+    :rush(batch) => {
+      moved = shared_state.change(Shared, (state, _) => state.rush(batch)) else return unknown_batch
+      "OK moved={moved}"
+    }
     :tanks => shared_state.read(Shared, state => replies.tank_list(state.machine.tanks))
     :status => shared_state.read(Shared, state => replies.status(state.machine))
     :estimate(batch) => {
