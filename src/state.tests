@@ -1,3 +1,8 @@
+import ./archive { Limit }
+import ./estimate
+import ./rack { Plates }
+import ./tally { Rewash }
+
 fn load(name: Name, batch: Name? = none) -> Load {
   Load { name, plates: 18, soil_grams: 60, celsius: 15, batch }
 }
@@ -103,4 +108,182 @@ test "a batch stays rushed when its last record is forgotten, if another of its 
 
   state.wash(load("x3", "x"))
   expect state.progress("x")?.is_rushed == false
+}
+
+// ## A slow model
+// A clerk follows random batches in a notebook, by the words of README.md, and checks the state
+// against it. It takes only the verdicts, and when racks go in and come out, from the state.
+
+type Label = x | y | z
+type RackCount = Int where 1 <= it <= 30
+type Seconds = Int where 1 <= it <= 300
+type Step = feed(RackCount, Label?, Plates) | rush(Label) | happen(Event) | wait(Seconds)
+type Steps = List<Step> where it.size <= 30
+
+// `number` counts the racks as they're fed.
+type Entry { load: Load, number: Int, passed_by: List<Int> = [] }
+
+type Clerk {
+  state: State,
+  record_limit: Limit,
+  unfinished: List<Entry> = [],
+  finished: List<Entry> = [],
+  records: List<Record> = [],  // of all the racks that have come out
+  rushed: Set<Name> = Set(),
+  moved_up: Set<Int> = Set(),
+}
+
+fn Clerk.on_belt(self) -> Int { @state.machine.conveyor.slots.size }
+
+fn Clerk.known_records(self, batch: Name) -> List<Record> {
+  @records.last_items(@record_limit).filter(record => record.rack.load.batch == batch)
+}
+
+fn Clerk.knows(self, batch: Name) -> Bool {
+  @unfinished.any(entry => entry.load.batch == batch) or not @known_records(batch).is_empty()
+}
+
+fn Clerk.is_rushed(self, entry: Entry) -> Bool {
+  entry.load.batch is some(batch) and @rushed.has(batch)
+}
+
+fn Clerk.move_up(edit self, from: Int) -> Int {
+  entry = @unfinished.remove(from)
+  stop =
+    @unfinished[..from].find_last_where(other => @is_rushed(other) or other.passed_by.size == 50)
+  place = max(stop.map(i => i + 1) else 0, @on_belt())
+  for i in place..from { @unfinished[i].passed_by.push(entry.number) }
+  if place < from { @moved_up.add(entry.number) }
+  @unfinished.insert(place, entry)
+  place
+}
+
+fn Clerk.feed(edit self, batch: Name?, plates: Plates) {
+  number = @finished.size + @unfinished.size
+  entry = Entry {
+    load: Load { name: "r{number}", plates, soil_grams: 60, celsius: 30, batch },
+    number,
+  }
+
+  @unfinished.push(entry)
+  back = @unfinished.size - 1
+  ahead = if @is_rushed(entry) { @move_up(back) } else { back }
+  expect @state.feed(entry.load) == ahead
+}
+
+// A second rush goes through the racks again, and has to find that none can move.
+fn Clerk.rush(edit self, batch: Name) {
+  moved = @state.rush(batch)
+  expect (moved is not none) == @knows(batch)
+  if moved is none { return }
+
+  @rushed.add(batch)
+  before = copy self
+  for entry in before.unfinished[@on_belt()..] {
+    if entry.load.batch == batch { _ = @move_up(@place_of(entry.number)) }
+  }
+
+  expect moved
+    == @unfinished.count(entry => @place_of(entry.number) < before.place_of(entry.number))
+}
+
+fn Clerk.place_of(self, number: Int) -> Int {
+  @unfinished.find_where(entry => entry.number == number) else panic("it hasn't come out")
+}
+
+fn Clerk.wait_one_second(edit self) {
+  @state.run(1)
+  if @state.machine.conveyor.racks.size == @unfinished.size { return }
+
+  entry = @unfinished.remove(0)
+  some(:finished(record)) = @state.locate(entry.load.name) else panic("a rack came out of turn")
+  expect record.rack.load == entry.load
+
+  // No rack is starved.
+  overtakers = @finished.filter(other => other.number > entry.number)
+  expect overtakers.size <= 50
+  for other in overtakers {
+    expect other.load.batch is not none and other.load.batch != entry.load.batch
+    expect @moved_up.has(other.number)
+  }
+
+  @finished.push(entry)
+  @records.push(record)
+  for label in Label.all {
+    if not @knows(label.name) { @rushed.swap_remove(label.name) }
+  }
+
+  @check_batches()
+}
+
+fn Clerk.take_step(edit self, step: Step) {
+  match step {
+    :feed(count, label, plates) => for _ in 0..count {
+      @feed(label.map(it => Name(it.name)), plates)
+    }
+    :rush(label) => @rush(label.name)
+    :happen(event) => @state.handle(event)
+    :wait(seconds) => for _ in 0..seconds { @wait_one_second() }
+  }
+
+  for i, entry in @unfinished[@on_belt()..] {
+    expect @state.locate(entry.load.name) == :waiting(@on_belt() + i)
+  }
+
+  @check_batches()
+}
+
+fn Clerk.check_batches(self) {
+  for label in Label.all {
+    batch: Name = label.name
+    expect (@state.progress(batch) is not none) == @knows(batch)
+    progress = @state.progress(batch) else continue
+    expect progress.is_rushed == @rushed.has(batch)
+    expect progress.on_belt == @unfinished[..@on_belt()].count(entry => entry.load.batch == batch)
+    expect progress.waiting == @unfinished[@on_belt()..].count(entry => entry.load.batch == batch)
+
+    clean = @known_records(batch).filter(record => record.verdict is :clean)
+    rewashes = @known_records(batch).filter(record => record.verdict is not :clean)
+    expect progress.finished.clean == clean.size and progress.finished.rewash == rewashes.size
+    expect progress.finished.clean_plates == clean.sum(record => record.rack.load.plates)
+    expect progress.finished.latest_rewashes
+      == rewashes.last_items(100).map(it => Rewash { rack: it.rack.load.name, verdict: it.verdict })
+  }
+}
+
+fn follow(steps: [Step], record_limit: Limit) {
+  var clerk = Clerk { state: State { archive: Archive(record_limit) }, record_limit }
+  for step in steps { clerk.take_step(step) }
+
+  (now, racks_out) = (copy clerk.state.machine.now, clerk.records.size)
+  estimates = Label.all.map(label => estimate.of(clerk.state.machine, Name(label.name)))
+  clerk.take_step(:happen(:exit_cleared))
+  clerk.take_step(:happen(:water_on))
+  while not clerk.unfinished.is_empty() { clerk.wait_one_second() }
+
+  for i, label in Label.all {
+    records = clerk.records[racks_out..].filter(record => record.rack.load.batch == label.name)
+    expect estimates[i].racks == records.size
+    expect estimates[i].clear_at == (records.last()?.left_at else now)
+  }
+}
+
+type FewRecords = Int where 1 <= it <= 40
+
+test "batches are counted, rushed and timed as the clerk says" (steps: Steps, limit: FewRecords) {
+  set_time_limit(120s)
+  follow(steps, limit)
+}
+
+// Random steps seldom pass a rack 50 times, and then rush its batch too.
+test "three long batches are rushed in any order" {
+  (first, second) = (each(Label.all), each(Label.all))
+  round: List<Step> = [
+    :feed(2, none, 1),
+    :feed(9, :x, 18),
+    :feed(20, :y, 1),
+    :wait(each(1, 200)),
+    :feed(25, :z, 6),
+  ]
+  follow(round + round + [:rush(first)] + round + [:rush(second)] + round + [:rush(first)], 20)
 }
