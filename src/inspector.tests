@@ -4,11 +4,17 @@ import ./estimate
 import ./machine { Event, Machine }
 import ./rack { Celsius, Load, Plates, SoilGrams }
 import ./record { Record }
+import ./rushing { Rushed }
 import ./tank { Tank }
 
 type RackCount = Int where 1 <= it <= 6
 type Seconds = Int where 1 <= it <= 300
-type Step = feed(RackCount, Plates, SoilGrams, Celsius) | happen(Event) | wait(Seconds)
+
+type Step =
+  | feed(RackCount, Plates, SoilGrams, Celsius)
+  | feed_rushed(Plates, SoilGrams, Celsius)
+  | happen(Event)
+  | wait(Seconds)
 
 // What the inspector has seen of a rack that hasn't come out yet.
 type Notes {
@@ -34,6 +40,15 @@ fn Inspector.take_step(edit self, step: Step) {
       load = Load { name: "r{@racks_fed}", plates, soil_grams, celsius }
       @machine.feed(load)
       @racks.push(Notes { load, fed_at: @now })
+      @racks_fed += 1
+    }
+    // Where it belongs is checked in state.tests. Here it has to be treated like any other.
+    :feed_rushed(plates, soil_grams, celsius) => {
+      load = Load { name: "r{@racks_fed}", plates, soil_grams, celsius, batch: "x" }
+      var rushed = Rushed()
+      rushed.add("x")
+      @machine.feed(load)
+      @racks.insert(@machine.move_up(@racks.size, rushed), Notes { load, fed_at: @now })
       @racks_fed += 1
     }
     :happen(event) => {

@@ -6,6 +6,7 @@ import ./machine { Event, Machine }
 import ./rack { Celsius, Load, Name, Plates, SoilGrams }
 import ./record { Record }
 import ./replies
+import ./rushing { Rushed }
 
 // A real second is a minute for the machine, so each `ask` takes it about six seconds.
 fn with_server(scenario: fn()) {
@@ -183,7 +184,14 @@ test "a refused rack starts no batch, and an unknown batch leaves the connection
 // With only a few names, steps often reuse one.
 type Label = a | b | c | d | e | f
 type RealSeconds = Int where 1 <= it <= 4
-type Step = feed(Label, Plates, SoilGrams, Celsius) | happen(Event) | pause(RealSeconds)
+type Batch = a | x
+
+type Step =
+  | feed(Label, Plates, SoilGrams, Celsius, Batch?)
+  | rush(Batch)
+  | happen(Event)
+  | pause(RealSeconds)
+
 type Steps = List<Step> where it.size <= 24
 
 table line_for(event: Event) -> Str {
@@ -195,7 +203,7 @@ table line_for(event: Event) -> Str {
 }
 
 // A second machine, which is given the server's commands at the same simulated seconds.
-type Twin { machine: Machine = Machine(), records: List<Record> = [] }
+type Twin { machine: Machine = Machine(), records: List<Record> = [], rushed: Rushed = Rushed() }
 
 fn Twin.run_until(edit self, now: Int) {
   while @machine.now < now {
@@ -214,6 +222,30 @@ fn Twin.rack_reply(self, name: Str) -> Text {
   replies.whereabouts(:on_belt(slot))
 }
 
+// The replies to BATCH, REWASHES and ESTIMATE, worked out from the twin's replies to RACK.
+fn Twin.batch_replies(self, batch: Name) -> Text {
+  loads = (
+    @records.map(record => record.rack.load) + @machine.conveyor.racks.map(rack => rack.load)
+  ).filter(load => load.batch == batch)
+  if loads.is_empty() { return List.filled(3, "ERR unknown_batch").join("\n") }
+
+  (waiting, on_belt, clean, rewash) = (
+    @loads_with(loads, "state=waiting"),
+    @loads_with(loads, "state=on_belt"),
+    @loads_with(loads, "verdict=clean"),
+    @loads_with(loads, "verdict=rewash"),
+  )
+  lines = rewash.map(load => "\nrack={load.name} {@rack_reply(load.name).words().list()[3]}")
+  "OK waiting={waiting.size} on_belt={on_belt.size} clean={clean.size} rewash={rewash.size}"
+    + " clean_plates={clean.sum(load => load.plates)}"
+    + " rushed={if @rushed.has(batch) { "yes" } else { "no" }}"
+    + "\nOK {lines.size}{lines.join("")}\n{replies.forecast(estimate.of(@machine, batch))}"
+}
+
+fn Twin.loads_with(self, loads: [Load], field: Str) -> List<Load> {
+  loads.filter(load => @rack_reply(load.name).contains(field))
+}
+
 // Sends a line, and runs the twin up to the second at which the server carried it out.
 fn Twin.ask(edit self, line: Str) -> Text {
   (status, reply) = ask("STATUS\n{line}").cut('\n')
@@ -224,15 +256,22 @@ fn Twin.ask(edit self, line: Str) -> Text {
 
 fn Twin.take_step(edit self, step: Step) {
   match step {
-    :feed(label, plates, soil_grams, celsius) => {
+    :feed(label, plates, soil_grams, celsius, chosen) => {
       name: Name = label.name
-      reply = @ask("FEED {name} {plates} {soil_grams} {celsius}")
+      batch = chosen.map(it => Name(it.name))
+      reply = @ask("FEED {name} {plates} {soil_grams} {celsius} {chosen?.name else ""}".trim())
       if @rack_reply(name) == "ERR unknown_rack" {
-        expect reply == "OK ahead={@machine.conveyor.racks.size}"
-        @machine.feed(Load { name, plates, soil_grams, celsius })
+        var ahead = @machine.conveyor.racks.size
+        @machine.feed(Load { name, plates, soil_grams, celsius, batch })
+        if @rushed.has(batch) { ahead = @machine.move_up(ahead, @rushed) }
+        expect reply == "OK ahead={ahead}"
       } else {
         expect reply == "ERR name_taken"
       }
+    }
+    :rush(batch) => {
+      reply = @ask("RUSH {batch.name}")
+      expect reply == @rush(batch.name)
     }
     :happen(event) => {
       expect @ask(line_for(event)) == "OK"
@@ -242,12 +281,29 @@ fn Twin.take_step(edit self, step: Step) {
   }
 }
 
+fn Twin.rush(edit self, batch: Name) -> Text {
+  if @batch_replies(batch).starts_with("ERR") { return "ERR unknown_batch" }
+  @rushed.add(batch)
+  var moved = 0
+  for i, rack in copy @machine.conveyor.racks {
+    is_waiting = i >= @machine.conveyor.slots.size
+    if is_waiting and rack.load.batch == batch { moved += Int(@machine.move_up(i, @rushed) < i) }
+  }
+
+  "OK moved={moved}"
+}
+
 fn Twin.compare(edit self) {
   racks = Label.all.map(label => "RACK {label.name}").join("\n")
   reply = @ask("TANKS\n{racks}\nESTIMATE")
   places = Label.all.map(label => @rack_reply(label.name)).join("\n")
   forecast = replies.forecast(estimate.of(@machine))
   expect reply == "{replies.tank_list(@machine.tanks)}\n{places}\n{forecast}"
+
+  for batch in Batch.all.map(it => Name(it.name)) {
+    batch_reply = @ask("BATCH {batch}\nREWASHES {batch}\nESTIMATE {batch}")
+    expect batch_reply == @batch_replies(batch)
+  }
 }
 
 test "every reply is that of a twin machine that gets the same commands" (steps: Steps)
