@@ -1,4 +1,5 @@
-// Washes the largest pile that the built server takes, while a hundred clients poll it.
+// Washes the largest pile that the built server takes, while a hundred clients poll it. Then it
+// rushes a batch through another.
 import exec
 import net
 import settings
@@ -34,16 +35,16 @@ fn longest_name(i: Int) -> Text { i.zero_pad(64) }
 
 // A reply isn't held back by the estimates that were sent after it, which take seconds in all. So
 // it arrives before the server has got to the line that follows them.
-fn clear_exit_after_estimates(port: net.Port) {
+fn clear_exit_after_estimates(port: net.Port, request: Str, racks: Int) {
   estimates = 400  // Few enough that the server reads them all at once.
   var kitchen = connect(port), watcher = connect(port)
-  kitchen.socket.add("EXIT BLOCKED\n{"ESTIMATE\n".repeat(estimates)}EXIT CLEAR\n".bytes)
+  kitchen.socket.add("EXIT BLOCKED\n{"{request}\n".repeat(estimates)}EXIT CLEAR\n".bytes)
   _ = kitchen.reply_to("EXIT BLOCKED", "OK")
   if not watcher.ask("STATUS", "OK now=").contains(" limited_by=exit_blocked ") {
     panic("a reply waited for the estimates that were sent after it")
   }
 
-  for _ in 0..estimates { _ = kitchen.reply_to("ESTIMATE", "OK racks={max_racks} ") }
+  for _ in 0..estimates { _ = kitchen.reply_to(request, "OK racks={racks} ") }
   _ = kitchen.reply_to("EXIT CLEAR", "OK")
 }
 
@@ -55,7 +56,7 @@ fn wash_largest_pile(port: net.Port) {
   }
 
   _ = kitchen.ask("FEED extra 20 20 20", "ERR pile_full")
-  clear_exit_after_estimates(port)
+  clear_exit_after_estimates(port, "ESTIMATE", max_racks)
   clear_at = number(kitchen.ask("ESTIMATE", "OK racks="), "clear_at")
 
   _ = tasks.map_index(100, _ => {
@@ -78,6 +79,33 @@ fn wash_largest_pile(port: net.Port) {
   }
 }
 
+// This is the most passing that a pile allows, since each of the mains is passed 50 times.
+fn rush_through_largest_pile(port: net.Port) {
+  (mains, dessert) = (max_racks - 50, longest_name(0))
+  var kitchen = connect(port)
+  _ = kitchen.ask("EXIT BLOCKED", "OK")
+  for i in 0..max_racks {
+    batch = if i < mains { "m" } else { dessert }
+    _ = kitchen.ask("FEED {longest_name(max_racks + i)} 20 20 20 {batch}", "OK ahead={i}")
+  }
+
+  _ = kitchen.ask("RUSH {dessert}", "OK moved=50")
+  _ = kitchen.ask("RACK {longest_name(max_racks)}", "OK state=waiting ahead=50")
+  clear_exit_after_estimates(port, "ESTIMATE m", mains)
+  clear_at = number(kitchen.ask("ESTIMATE {dessert}", "OK racks="), "clear_at")
+
+  _ = tasks.map_index(100, _ => {
+    var poller = connect(port)
+    while number(poller.ask("BATCH {dessert}", "OK waiting="), "clean") < 50 {
+      _ = tasks.sleep(200ms)
+    }
+  })
+
+  _ = kitchen.ask("REWASHES {dessert}", "OK 0")
+  last = kitchen.ask("RACK {longest_name(2 * max_racks - 1)}", "OK state=finished verdict=clean ")
+  if number(last, "left_at") != clear_at { panic("the estimate was {clear_at}, for {last}") }
+}
+
 fn main() {
   program = Env.get("PROGRAM") else panic("PROGRAM isn't set")
   port = settings.port("PORT") else panic("PORT isn't set")
@@ -87,6 +115,7 @@ fn main() {
   if Exec.stream(server, :output)?.next() is none { panic("the server didn't start") }
 
   wash_largest_pile(port)
+  rush_through_largest_pile(port)
 
   // On Windows, :term is a kill.
   stopped = exec.stop(server, :term, 10s)
