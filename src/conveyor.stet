@@ -67,14 +67,28 @@ pub fn Conveyor.feed(edit self, take rack: Rack) {
 pub fn Conveyor.move_up(edit self, from: Size, rushed: Rushed) -> Size {
   proved require @slots.size <= from < @racks.size and rushed.has(@racks[from].load.batch)
 
+  claim rushing.has_moved_up(old @racks, @racks, from, result, rushed)
+  claim result >= @slots.size and @is_held_back(result, rushed)
+  claim every quantity: Quantity { @amount(quantity) == old @amount(quantity) }
+
   var place = from
   while place > @slots.size and rushing.can_be_passed(@racks[place - 1], rushed) {
+    invariant place >= @slots.size and rushing.has_moved_up(old @racks, @racks, from, place, rushed)
+    invariant every quantity: Quantity { @amount(quantity) == old @amount(quantity) }
+
     @racks[place - 1].note_passed()
     @racks.swap(place - 1, place)
     place -= 1
   }
 
   place
+}
+
+// Whether the waiting rack at this index is at the front of the pile, or behind one that it can't
+// pass.
+pub spec fn Conveyor.is_held_back(self, index: Int, rushed: Rushed) -> Bool {
+  index == @slots.size
+    or (0 < index <= @racks.size and rushing.holds_its_place(@racks[index - 1], rushed))
 }
 
 // Whether a rack is waiting, and the one before it has gone its own length into the tunnel.

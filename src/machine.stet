@@ -71,6 +71,9 @@ pub fn Machine.move_up(edit self, from: Size, rushed: Rushed) -> Size {
   proved require @conveyor.slots.size <= from < @conveyor.racks.size
   proved require rushed.has(@conveyor.racks[from].load.batch)
 
+  claim rushing.has_moved_up(old @conveyor.racks, @conveyor.racks, from, result, rushed)
+  claim result >= @conveyor.slots.size and @conveyor.is_held_back(result, rushed)
+
   @conveyor.move_up(from, rushed)
 }
 

@@ -56,6 +56,11 @@ pub spec fn Rack.is_as_fed(self, load: Load, now: Int) -> Bool {
 
 pub fn Rack.note_passed(edit self) { @times_passed += 1 }
 
+pub spec fn Rack.is_once_passed(self, before: Rack) -> Bool {
+  @times_passed == before.times_passed + 1
+    and Rack { ..self, times_passed: before.times_passed } == before
+}
+
 fn Load.equivalent_ml(self) -> Amount { rack_equivalent_ml + @plates * plate_equivalent_ml }
 
 pub fn Rack.temperature(self) -> Amount { @heat / @load.equivalent_ml() }

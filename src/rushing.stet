@@ -19,5 +19,32 @@ pub fn Rushed.add(edit self, batch: Name) { @batches.put(batch, ()) }
 pub fn Rushed.remove(edit self, batch: Name) { @batches.remove(batch) }
 
 pub fn can_be_passed(rack: Rack, rushed: Rushed) -> Bool {
+  claim result == not holds_its_place(rack, rushed)
+
   rack.times_passed < max_times_passed and not rushed.has(rack.load.batch)
+}
+
+// ## The rules for moving up
+// These repeat the limit on purpose, so that a slip in the code above is caught.
+
+pub spec fn holds_its_place(rack: Rack, rushed: Rushed) -> Bool {
+  rack.times_passed >= 50 or rushed.has(rack.load.batch)
+}
+
+// Whether the rack at `from` has gone to `to`, past racks that it may pass. Each of those is a
+// place further back and has been passed once more, and nothing else has changed.
+pub spec fn has_moved_up(
+  before: [Rack],
+  after: [Rack],
+  from: Int,
+  to: Int,
+  rushed: Rushed,
+) -> Bool {
+  0 <= to <= from < before.size
+    and after.size == before.size
+    and after[to] == before[from]
+    and (every i in 0..after.size { to <= i <= from or after[i] == before[i] })
+    and every i in to + 1..from + 1 {
+      after[i].is_once_passed(before[i - 1]) and not holds_its_place(before[i - 1], rushed)
+    }
 }
