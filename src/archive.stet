@@ -6,14 +6,17 @@ import ./tally { Tally }
 
 pub type Limit = Int where it >= 1
 
+type Kept = ProofOnly<List<Record>>
+
 // Racks are numbered from 0 as they come out. `names` is a Table and not a Queue because a proof
 // can follow what a Table holds.
 pub type Archive {
   pub readonly limit: Limit,
   pub readonly racks_out: Size = 0,
   records: Table<Name, Record> = Table(),
-  names: Table<Int, Name> = Table(),      // by number
-  tallies: Table<Name, Tally> = Table(),  // by batch, for just those that have a record
+  names: Table<Int, Name> = Table(),         // by number
+  tallies: Table<Name, Tally> = Table(),     // by batch, for just those that have a record
+  pub readonly kept: Kept = proof_only([]),  // oldest first
 }
   // Each of the latest `limit` racks has a record of its own, and no more are kept.
   claim every number in max(@racks_out - @limit, 0)..@racks_out {
@@ -27,6 +30,30 @@ pub type Archive {
   claim every name: Name {
     if @records.get(name) is some(record) { record.rack.load.name == name }
   }
+  // `kept` lists just the records that can be found, in the order they came out.
+  claim @kept.size == min(@racks_out, @limit)
+  claim every i, record in @kept {
+    @names.get(@racks_out - @kept.size + i) == record.rack.load.name
+      and @records.get(record.rack.load.name) == record
+  }
+  claim every name: Name {
+    if @records.get(name) is some(record) { @kept.has(record) }
+  }
+  // A batch's tally counts just its records that are kept.
+  claim are_tallies_of(@kept, @tallies)
+
+pub spec fn in_batch(records: [Record], batch: Name) -> [Record] {
+  records.filter(record => record.rack.load.batch == batch)
+}
+
+spec fn are_tallies_of(records: [Record], tallies: Table<Name, Tally>) -> Bool {
+  every batch: Name {
+    match tallies.get(batch) {
+      some(tally) => tally.records == in_batch(records, batch) and tally.records.size > 0
+      none => in_batch(records, batch).size == 0
+    }
+  }
+}
 
 pub fn Archive.new(limit: Limit) -> Archive { Archive { limit } }
 
@@ -67,16 +94,19 @@ pub fn Archive.add(edit self, take record: Record) -> Name? {
     @names.get(number) == (old @names).get(number)
   }
 
+  claim @kept == (old @kept)[Int(old @racks_out >= @limit)..] + [record]
+  claim result == if old @racks_out >= @limit { old @kept[0].rack.load.batch } else { none }
+
   var forgotten_batch: Name? = none
   if @racks_out >= @limit {
     oldest = @racks_out - @limit
     forgotten_batch = @records.at(@names.at(oldest)).rack.load.batch
-    remove_from_tally(edit @tallies, @records.at(@names.at(oldest)))
+    remove_from_tally(edit @tallies, edit @kept, @records.at(@names.at(oldest)))
     @records.remove(@names.at(oldest))
     @names.remove(oldest)
   }
 
-  add_to_tally(edit @tallies, record)
+  add_to_tally(edit @tallies, edit @kept, record)
   name = copy record.rack.load.name
   @records.put(name, record)
   @names.put(@racks_out, name)
@@ -84,12 +114,23 @@ pub fn Archive.add(edit self, take record: Record) -> Name? {
   forgotten_batch
 }
 
-fn add_to_tally(edit tallies: Table<Name, Tally>, record: Record) {
+fn add_to_tally(edit tallies: Table<Name, Tally>, edit kept: Kept, record: Record) {
+  proved require are_tallies_of(kept, tallies)
+
+  claim kept == old kept + [record] and are_tallies_of(kept, tallies)
+
+  kept = proof_only(kept + [record])
   batch = record.rack.load.batch else return
   tallies.get_or_insert(batch, Tally()).add(record)
 }
 
-fn remove_from_tally(edit tallies: Table<Name, Tally>, oldest: Record) {
+fn remove_from_tally(edit tallies: Table<Name, Tally>, edit kept: Kept, oldest: Record) {
+  proved require are_tallies_of(kept, tallies) and kept.first() == oldest
+
+  claim kept == (old kept)[1..] and are_tallies_of(kept, tallies)
+
+  prove kept == [oldest] + kept[1..]
+  kept = proof_only(kept[1..])
   batch = oldest.rack.load.batch else return
   edit tally = tallies.at_to_edit(batch)
   tally.remove_oldest(oldest)

@@ -83,6 +83,8 @@ fn rewash_reason(verdict: Verdict) -> Str? {
 }
 
 pub fn batch_counts(progress: Progress) -> Text {
+  claim result == batch_text(progress)
+
   finished = progress.finished
   "OK waiting={progress.waiting} on_belt={progress.on_belt} clean={finished.clean}"
     + " rewash={finished.rewash} clean_plates={finished.clean_plates}"
@@ -90,6 +92,8 @@ pub fn batch_counts(progress: Progress) -> Text {
 }
 
 pub fn rewash_list(rewashes: [Rewash]) -> Text {
+  claim result == "OK {rewashes.size}" + rewashes.flat_map(rewash => rewash_text(rewash))
+
   var text = "OK {rewashes.size}"
   for rewash in rewashes {
     reason = rewash_reason(rewash.verdict) else panic("a clean rack is never listed")
@@ -188,6 +192,22 @@ proof fn tells_clean_by_its_start(place: Whereabouts) {
   text = place_text(place)
   if place is :finished(record) {
     prove text[26] == if record.verdict is :clean { 'c' } else { 'r' }
+  }
+}
+
+spec fn batch_text(progress: Progress) -> [u8] {
+  "OK waiting={progress.waiting} on_belt={progress.on_belt} clean={progress.finished.clean}"
+    + " rewash={progress.finished.rewash} clean_plates={progress.finished.clean_plates}"
+    + if progress.is_rushed { " rushed=yes" } else { " rushed=no" }
+}
+
+spec fn rewash_text(rewash: Rewash) -> [u8] {
+  "\nrack={rewash.rack} reason=" + match rewash.verdict {
+    :undertreated(:short_wash) => "short_wash"
+    :undertreated(:short_rinse) => "short_rinse"
+    :undertreated(:cold_rinse) => "cold_rinse"
+    :still_soiled => "still_soiled"
+    :clean => ""
   }
 }
 

@@ -76,12 +76,31 @@ spec fn State.knows(self, name: Name) -> Bool {
 
 // A batch is known for just as long as one of its racks is.
 fn is_known(batch: Name, conveyor: Conveyor, archive: Archive) -> Bool {
+  claim result == has_a_rack(batch, conveyor.loads(), archive.kept)
+
   archive.tally(batch) is not none or conveyor.racks.any(rack => rack.load.batch == batch)
+}
+
+spec fn has_a_rack(batch: Name, loads: [Load], records: [Record]) -> Bool {
+  loads.any(load => load.batch == batch) or records.any(record => record.rack.load.batch == batch)
+}
+
+spec fn State.knows_batch(self, batch: Name) -> Bool {
+  has_a_rack(batch, @machine.conveyor.loads(), @archive.kept)
 }
 
 pub data Progress { waiting: Size, on_belt: Size, finished: Tally, is_rushed: Bool }
 
 pub fn State.progress(self, batch: Name) -> Progress? {
+  claim (result is not none) == @knows_batch(batch)
+  claim if result is some(progress) {
+    loads = @machine.conveyor.loads()
+    progress.on_belt == loads[..@machine.conveyor.slots.size].count(load => load.batch == batch)
+      and progress.waiting + progress.on_belt == loads.count(load => load.batch == batch)
+      and progress.finished.records == archive.in_batch(@archive.kept, batch)
+      and progress.is_rushed == @rushed.has(batch)
+  }
+
   conveyor = @machine.conveyor
   if not is_known(batch, conveyor, @archive) { return none }
   Progress {
@@ -94,6 +113,8 @@ pub fn State.progress(self, batch: Name) -> Progress? {
 
 // Returns a copy of the machine to make an estimate from, or none if the batch is unknown.
 pub fn State.machine_for(self, batch: Name?) -> Machine? {
+  claim result == if batch is some(name) and not @knows_batch(name) { none } else { @machine }
+
   if batch is some(name) and not is_known(name, @machine.conveyor, @archive) { return none }
   @machine
 }
