@@ -1,6 +1,6 @@
 // Which batches are rushed, and which racks theirs may pass.
 import shared_state { Table, Visitor }
-import ./rack { Name, Rack }
+import ./rack { Load, Name, Rack }
 
 // No rack is passed more often than this, so none waits forever.
 const max_times_passed = 50
@@ -47,4 +47,57 @@ pub spec fn has_moved_up(
     and every i in to + 1..from + 1 {
       after[i].is_once_passed(before[i - 1]) and not holds_its_place(before[i - 1], rushed)
     }
+}
+
+pub spec fn others(batch: Name, loads: [Load]) -> [Load] {
+  loads.filter(load => load.batch != batch)
+}
+
+// How many of the batch's racks before `end` are no longer where they were.
+pub spec fn count_moved(batch: Name, before: [Load], after: [Load], end: Int) -> Int {
+  range_list(0, end).count(i => before.get(i)?.batch == batch and after.get(i) != before.get(i))
+}
+
+// ## Lemmas for rushing a whole batch
+
+// Whether one of the batch's racks has gone from `from` to `to`, past racks that aren't in it.
+pub spec fn is_one_move(batch: Name, before: [Load], after: [Load], from: Int, to: Int) -> Bool {
+  0 <= to <= from < before.size
+    and after.size == before.size
+    and before[from].batch == batch
+    and after[to] == before[from]
+    and (every i in 0..after.size { to <= i <= from or after[i] == before[i] })
+    and every i in to + 1..from + 1 { after[i] == before[i - 1] and after[i].batch != batch }
+}
+
+pub proof fn keeps_the_others(batch: Name, before: [Load], after: [Load], from: Int, to: Int) {
+  require is_one_move(batch, before, after, from, to)
+
+  claim is_permutation(after, before) and others(batch, after) == others(batch, before)
+
+  (front, passed, back) = (before[..to], before[to..from], before[from + 1..])
+  prove before == front + passed + [before[from]] + back
+  prove after == front + [before[from]] + passed + back
+}
+
+pub proof fn counts_one_move(
+  batch: Name,
+  first: [Load],
+  before: [Load],
+  after: [Load],
+  from: Int,
+  to: Int,
+) {
+  require is_one_move(batch, before, after, from, to)
+  require first.size == before.size and first[from] == before[from]
+  require every i in 0..from { first[i] != first[from] }
+
+  claim count_moved(batch, first, after, from + 1)
+    == count_moved(batch, first, before, from) + Int(to < from)
+
+  prove every i in 0..from {
+    if first[i].batch == batch { (after[i] == first[i]) == (before[i] == first[i]) }
+  }
+
+  prove count_moved(batch, first, after, from) == count_moved(batch, first, before, from)
 }

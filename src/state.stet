@@ -32,6 +32,15 @@ pub type State {
   claim every method {
     if old @machine.is_exit_blocked { @machine.conveyor.slots == old @machine.conveyor.slots }
   }
+  // Only a rush makes a batch rushed, and it stays so for just as long as it's known.
+  claim every batch: Name {
+    if @rushed.has(batch) { @knows_batch(batch) }
+  }
+  claim every method except [rush] {
+    every batch: Name {
+      @rushed.has(batch) == ((old @rushed).has(batch) and @knows_batch(batch))
+    }
+  }
 
 spec fn are_names_distinct(loads: [Load]) -> Bool {
   every i in 0..loads.size {
@@ -128,6 +137,7 @@ pub fn State.feed(edit self, load: Load) -> Size fails Refusal {
   } else if @rushed.has(load.batch) {
     succeeds
       and @machine.conveyor.slots.size <= result <= old @machine.conveyor.racks.size
+      and @machine.conveyor.is_held_back(result, @rushed)
       and @machine.conveyor.loads()
         == (old @machine.conveyor.loads())[..result]
           + [load]
@@ -150,18 +160,76 @@ pub fn State.feed(edit self, load: Load) -> Size fails Refusal {
 
 // Returns the number of racks that gained a place, or none if the batch is unknown.
 pub fn State.rush(edit self, batch: Name) -> Size? {
+  claim (result is not none) == (old self).knows_batch(batch)
+  claim every other: Name {
+    @rushed.has(other) == ((old @rushed).has(other) or (other == batch and result is not none))
+  }
+
+  // Repeating a rush changes nothing, and nor does one that's refused.
+  claim if (old @rushed).has(batch) { result == 0 and identical(self, old self) }
+  claim if result is none { identical(self, old self) }
+
+  // No rack is lost, and each of the batch's waiting racks goes as far as it may.
+  claim identical(@archive, old @archive)
+  claim is_permutation(@machine.conveyor.loads(), old @machine.conveyor.loads())
+  claim (old @rushed).has(batch)
+    or is_moved_up(batch, @machine.conveyor, @rushed, @machine.conveyor.racks.size)
+
+  // The other racks keep their order, and `moved` counts the batch's racks that left their place.
+  claim rushing.others(batch, @machine.conveyor.loads())
+    == rushing.others(batch, old @machine.conveyor.loads())
+  claim if result is some(moved) {
+    moved == rushing.count_moved(
+      batch,
+      old @machine.conveyor.loads(),
+      @machine.conveyor.loads(),
+      @machine.conveyor.racks.size,
+    )
+  }
+
   if not is_known(batch, @machine.conveyor, @archive) { return none }
   if @rushed.has(batch) { return 0 }
   @rushed.add(batch)
+  spec now_rushed = @rushed
 
   // A rack that moves up leaves those that were behind it where they are.
   var moved: Size = 0
   for i in @machine.conveyor.slots.size..@machine.conveyor.racks.size {
+    invariant identical(@rushed, now_rushed)
+    invariant is_permutation(@machine.conveyor.loads(), old @machine.conveyor.loads())
+    invariant every j in i..@machine.conveyor.racks.size {
+      @machine.conveyor.racks[j] == old @machine.conveyor.racks[j]
+    }
+
+    invariant is_moved_up(batch, @machine.conveyor, @rushed, i)
+    invariant rushing.others(batch, @machine.conveyor.loads())
+      == rushing.others(batch, old @machine.conveyor.loads())
+    invariant moved
+      == rushing.count_moved(batch, old @machine.conveyor.loads(), @machine.conveyor.loads(), i)
+
     if @machine.conveyor.racks[i].load.batch != batch { continue }
-    if @machine.move_up(i, @rushed) < i { moved += 1 }
+    spec before = @machine.conveyor.loads()
+    place = @machine.move_up(i, @rushed)
+    if place < i { moved += 1 }
+    proof rushing.keeps_the_others(batch, before, @machine.conveyor.loads(), i, place)
+    proof rushing.counts_one_move(
+      batch,
+      old @machine.conveyor.loads(),
+      before,
+      @machine.conveyor.loads(),
+      i,
+      place,
+    )
   }
 
   moved
+}
+
+// Whether each of the batch's waiting racks before `end` is as far up as it may go.
+spec fn is_moved_up(batch: Name, conveyor: Conveyor, rushed: Rushed, end: Int) -> Bool {
+  every i in conveyor.slots.size..min(end, conveyor.racks.size) {
+    if conveyor.racks[i].load.batch == batch { conveyor.is_held_back(i, rushed) }
+  }
 }
 
 pub fn State.handle(edit self, event: Event) {
