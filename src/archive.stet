@@ -6,6 +6,7 @@ import ./tally { Tally }
 
 pub type Limit = Int where it >= 1
 
+// Only proofs keep this list, to say what the tallies count.
 type Kept = ProofOnly<List<Record>>
 
 // Racks are numbered from 0 as they come out. `names` is a Table and not a Queue because a proof

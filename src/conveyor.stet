@@ -1,4 +1,5 @@
 // Keeps track of every rack that hasn't come out yet, whether it's in the pile or on the belt.
+import ./fairness { Turn }
 import ./rack { Load, Name, Rack }
 import ./record { Record }
 import ./rushing { Rushed }
@@ -21,7 +22,18 @@ pub data Slot { position_mm: Int, entered_at: Int }
 
 // All racks are in one list, in the order they will come out, so none is ever handed from the pile
 // to the belt. `slots[i]` is where `racks[i]` is, and the racks that have no slot are the pile.
-pub type Conveyor { pub readonly racks: List<Rack> = [], pub readonly slots: List<Slot> = [] }
+pub type Conveyor {
+  pub readonly racks: List<Rack> = [],
+  pub readonly slots: List<Slot> = [],
+  pub readonly turns: ProofOnly<List<Turn>> = proof_only([]),  // of all racks ever fed
+}
+  // No rack is starved. The last of `turns` are those of `racks`, and the rest have come out.
+  claim fairness.is_fair(@turns) and @racks.size <= @turns.size
+  claim every i, rack in @racks {
+    at = @turns.size - @racks.size + i
+    @turns[at].load == rack.load and fairness.times_overtaken(@turns, at) <= rack.times_passed
+  }
+  claim every method except [feed, move_up] { @turns == old @turns }
   claim @slots.size <= @racks.size
   claim every slot in @slots { 0 <= slot.position_mm < tunnel_length_mm }
   // A rack has no treatment to its name until it's on the belt.
@@ -60,6 +72,10 @@ pub spec fn Conveyor.is_on_track(self, lead_mm: Int) -> Bool {
 pub fn Conveyor.feed(edit self, take rack: Rack) {
   proved require rack.treatment.is_blank()
 
+  claim @turns == old @turns + [Turn { number: old @turns.size, load: rack.load }]
+
+  proof fairness.joining_is_fair(@turns, rack.load)
+  @turns = proof_only(@turns + [Turn { number: @turns.size, load: rack.load }])
   @racks.push(rack)
 }
 
@@ -68,6 +84,8 @@ pub fn Conveyor.move_up(edit self, from: Size, rushed: Rushed) -> Size {
   proved require @slots.size <= from < @racks.size and rushed.has(@racks[from].load.batch)
 
   claim rushing.has_moved_up(old @racks, @racks, from, result, rushed)
+  claim @turns.size == old @turns.size
+  claim every at in 0..@turns.size - @racks.size { @turns[at] == old @turns[at] }
   claim result >= @slots.size and @is_held_back(result, rushed)
   claim every quantity: Quantity { @amount(quantity) == old @amount(quantity) }
 
@@ -76,6 +94,9 @@ pub fn Conveyor.move_up(edit self, from: Size, rushed: Rushed) -> Size {
     invariant place >= @slots.size and rushing.has_moved_up(old @racks, @racks, from, place, rushed)
     invariant every quantity: Quantity { @amount(quantity) == old @amount(quantity) }
 
+    spec turn = @turns.size - @racks.size + place
+    proof fairness.passing_is_fair(@turns, turn)
+    @turns = proof_only(@turns.swapped(turn - 1, turn))
     @racks[place - 1].note_passed()
     @racks.swap(place - 1, place)
     place -= 1
@@ -110,6 +131,7 @@ pub fn Conveyor.spray(edit self, edit tanks: Tanks) {
   claim is_sprayed_once(old self, @racks, old tanks)
   claim if (old self).is_on_track(0) { @is_on_track(25) }
   claim @loads() == old @loads()
+  claim every i in @slots.size..@racks.size { @racks[i] == old @racks[i] }
   claim every quantity: Quantity {
     @amount(quantity) + tanks.amount(quantity) == old @amount(quantity) + old tanks.amount(quantity)
   }
@@ -123,6 +145,7 @@ pub fn Conveyor.spray(edit self, edit tanks: Tanks) {
     // The racks before `i` have had their second, and the rest are as they were.
     invariant @racks.size == old @racks.size
     invariant every j in i..@racks.size { @racks[j] == old @racks[j] }
+    invariant every j in 0..i { @racks[j].times_passed == old @racks[j].times_passed }
     invariant every j in 0..i {
       zone = zone_at(@slots[j].position_mm)
       treatment.counts_one_second(

@@ -151,6 +151,11 @@ pub fn Machine.tick(edit self) -> Record? {
     none => @conveyor.loads() == old @conveyor.loads()
   }
 
+  // Time does nothing to a rack that's still in the pile, so it's only ever passed by moving up.
+  claim every i in @conveyor.slots.size..@conveyor.racks.size {
+    @conveyor.racks[i] == old @conveyor.racks[i + Int(result is not none)]
+  }
+
   // Each rack that's on the belt moves as far as `pace` said, and only leaves at the tunnel's end.
   claim if (old self).pace() returns pace {
     conveyor.has_moved(old @conveyor.slots, @conveyor.slots, pace.speed, result is not none)

@@ -97,7 +97,7 @@ test "an exit that's blocked at any second only delays the racks" {
   machine.handle(:exit_blocked)
   before = copy machine.conveyor
   expect machine.run(300).is_empty()
-  expect machine.conveyor == before
+  expect machine.conveyor.racks == before.racks and machine.conveyor.slots == before.slots
 
   machine.handle(:exit_cleared)
   records.append(machine.run_until_clear())

@@ -138,6 +138,9 @@ pub fn State.feed(edit self, load: Load) -> Size fails Refusal {
     succeeds
       and @machine.conveyor.slots.size <= result <= old @machine.conveyor.racks.size
       and @machine.conveyor.is_held_back(result, @rushed)
+      and (old @machine.conveyor.racks)[result..].all(
+        rack => not rushing.holds_its_place(rack, @rushed)
+      )
       and @machine.conveyor.loads()
         == (old @machine.conveyor.loads())[..result]
           + [load]
@@ -175,6 +178,13 @@ pub fn State.rush(edit self, batch: Name) -> Size? {
   claim (old @rushed).has(batch)
     or is_moved_up(batch, @machine.conveyor, @rushed, @machine.conveyor.racks.size)
 
+  // It passes no rack that was already rushed, or that had been passed 50 times.
+  claim every i, rack in old @machine.conveyor.racks {
+    if rack.load.batch != batch and rushing.holds_its_place(rack, @rushed) {
+      @machine.conveyor.racks[i] == rack
+    }
+  }
+
   // The other racks keep their order, and `moved` counts the batch's racks that left their place.
   claim rushing.others(batch, @machine.conveyor.loads())
     == rushing.others(batch, old @machine.conveyor.loads())
@@ -199,6 +209,12 @@ pub fn State.rush(edit self, batch: Name) -> Size? {
     invariant is_permutation(@machine.conveyor.loads(), old @machine.conveyor.loads())
     invariant every j in i..@machine.conveyor.racks.size {
       @machine.conveyor.racks[j] == old @machine.conveyor.racks[j]
+    }
+
+    invariant every j, rack in old @machine.conveyor.racks {
+      if rack.load.batch != batch and rushing.holds_its_place(rack, @rushed) {
+        @machine.conveyor.racks[j] == rack
+      }
     }
 
     invariant is_moved_up(batch, @machine.conveyor, @rushed, i)
