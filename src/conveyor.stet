@@ -74,7 +74,6 @@ pub fn Conveyor.feed(edit self, take rack: Rack) {
 
   claim @turns == old @turns + [Turn { number: old @turns.size, load: rack.load }]
 
-  proof fairness.joining_is_fair(@turns, rack.load)
   @turns = proof_only(@turns + [Turn { number: @turns.size, load: rack.load }])
   @racks.push(rack)
 }
@@ -92,7 +91,6 @@ pub fn Conveyor.move_up(edit self, from: Size, rushed: Rushed) -> Size {
   var place = from
   while place > @slots.size and rushing.can_be_passed(@racks[place - 1], rushed) {
     invariant place >= @slots.size and rushing.has_moved_up(old @racks, @racks, from, place, rushed)
-    invariant every quantity: Quantity { @amount(quantity) == old @amount(quantity) }
 
     spec turn = @turns.size - @racks.size + place
     proof fairness.passing_is_fair(@turns, turn)
@@ -145,7 +143,6 @@ pub fn Conveyor.spray(edit self, edit tanks: Tanks) {
     // The racks before `i` have had their second, and the rest are as they were.
     invariant @racks.size == old @racks.size
     invariant every j in i..@racks.size { @racks[j] == old @racks[j] }
-    invariant every j in 0..i { @racks[j].times_passed == old @racks[j].times_passed }
     invariant every j in 0..i {
       zone = zone_at(@slots[j].position_mm)
       treatment.counts_one_second(

@@ -25,16 +25,6 @@ pub spec fn is_fair(turns: [Turn]) -> Bool {
   }
 }
 
-// ## Lemmas
-
-pub proof fn joining_is_fair(turns: [Turn], load: Load) {
-  require is_fair(turns)
-
-  spec after = turns + [Turn { number: turns.size, load }]
-  claim is_fair(after) and times_overtaken(after, turns.size) == 0
-  claim every at in 0..turns.size { times_overtaken(after, at) == times_overtaken(turns, at) }
-}
-
 // The rack at `from` passes the one ahead of it.
 pub proof fn passing_is_fair(turns: [Turn], from: Int) {
   require is_fair(turns) and 0 < from < turns.size and times_overtaken(turns, from - 1) < 50

@@ -75,6 +75,7 @@ pub proof fn keeps_the_others(batch: Name, before: [Load], after: [Load], from: 
 
   claim is_permutation(after, before) and others(batch, after) == others(batch, before)
 
+  // The rack just changes places with those that it passed.
   (front, passed, back) = (before[..to], before[to..from], before[from + 1..])
   prove before == front + passed + [before[from]] + back
   prove after == front + [before[from]] + passed + back
@@ -94,10 +95,4 @@ pub proof fn counts_one_move(
 
   claim count_moved(batch, first, after, from + 1)
     == count_moved(batch, first, before, from) + Int(to < from)
-
-  prove every i in 0..from {
-    if first[i].batch == batch { (after[i] == first[i]) == (before[i] == first[i]) }
-  }
-
-  prove count_moved(batch, first, after, from) == count_moved(batch, first, before, from)
 }

@@ -200,12 +200,11 @@ pub fn State.rush(edit self, batch: Name) -> Size? {
   if not is_known(batch, @machine.conveyor, @archive) { return none }
   if @rushed.has(batch) { return 0 }
   @rushed.add(batch)
-  spec now_rushed = @rushed
 
-  // A rack that moves up leaves those that were behind it where they are.
+  // A rack that moves up leaves those that were behind it where they are, so none is skipped.
   var moved: Size = 0
   for i in @machine.conveyor.slots.size..@machine.conveyor.racks.size {
-    invariant identical(@rushed, now_rushed)
+    // The claims hold for the racks before `i`, and the rest are as they were.
     invariant is_permutation(@machine.conveyor.loads(), old @machine.conveyor.loads())
     invariant every j in i..@machine.conveyor.racks.size {
       @machine.conveyor.racks[j] == old @machine.conveyor.racks[j]
@@ -218,8 +217,6 @@ pub fn State.rush(edit self, batch: Name) -> Size? {
     }
 
     invariant is_moved_up(batch, @machine.conveyor, @rushed, i)
-    invariant rushing.others(batch, @machine.conveyor.loads())
-      == rushing.others(batch, old @machine.conveyor.loads())
     invariant moved
       == rushing.count_moved(batch, old @machine.conveyor.loads(), @machine.conveyor.loads(), i)
 
