@@ -32,6 +32,10 @@ pub type State {
   claim every method {
     if old @machine.is_exit_blocked { @machine.conveyor.slots == old @machine.conveyor.slots }
   }
+  // Only time moves the belt or changes a tank.
+  claim every method except [run, tick] {
+    @machine.conveyor.slots == old @machine.conveyor.slots and @machine.tanks == old @machine.tanks
+  }
   // Only a rush makes a batch rushed, and it stays so for just as long as it's known.
   claim every batch: Name {
     if @rushed.has(batch) { @knows_batch(batch) }
@@ -151,7 +155,7 @@ pub fn State.feed(edit self, load: Load) -> Size fails Refusal {
       and @machine.conveyor.loads() == old @machine.conveyor.loads() + [load]
   }
 
-  claim if fails { @machine == old @machine }
+  claim if fails { identical(self, old self) }
   claim identical(@archive, old @archive)
 
   if @locate(load.name) is not none { fail Refusal.name_taken }
