@@ -5,7 +5,7 @@ None.
 
 ## What must always hold
 1. A rack is marked clean only if it got the full wash time and rinse temperature.
-2. While the exit is blocked, no rack moves, goes in or comes out.
+2. While the exit is blocked, no rack on the belt moves, and none goes in or comes out.
 3. No rack is lost or starved. Each comes out once, with a record of its treatment. At most 50 racks
    that were fed after it come out before it, all from rushed batches other than its own.
 4. A heater never runs in a tank whose water is too low.
@@ -32,6 +32,10 @@ None.
   water to come back. Once the tanks have drained, it's `low_water` until they're three quarters
   full.
 - The wash is dosed to 1,500 ppm of detergent, plus a quarter of its soil, at up to 3 g a second.
+- Racks go in while the water is off, until the final rinse runs low. Those in the tunnel are then
+  stranded until it's back or they're run out.
+- Estimates aren't rationed. When thousands of callers ask at once, they wait, though other commands
+  don't.
 - A `RUNOUT` waits for a blocked exit, can't be called off, and does nothing if the tunnel is empty.
   Racks in the pile wait until it's over.
 - A rack that needs rewashing isn't fed again automatically, and has to be fed under a new name.
@@ -40,5 +44,5 @@ None.
 - A rushed rack gets the same treatment and verdict as any other, waits for a due dump, and counts
   toward the limit of 1,000.
 - A refused `FEED` changes nothing, and starts no batch.
-- If a batch's only record is forgotten in the second that another of its racks comes out, it's still
-  the same batch, and stays rushed if it was.
+- If a batch's only record is forgotten in the second that another of its racks comes out, it's
+  still the same batch, and stays rushed if it was.

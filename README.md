@@ -43,11 +43,15 @@ A request is one line, of up to 256 bytes. The reply is `OK …` or `ERR reason`
 
 | Request | What it does |
 |-|-|
-| `FEED name plates grams celsius` | Adds a rack to the pile: 1 to 20 plates, with 0 to 500 g of soil in all, at 0 to 60 °C. The name is 1 to 64 ASCII letters, digits, `-` or `_`. |
+| `FEED name plates grams celsius [batch]` | Adds a rack to the pile: 1 to 20 plates, with 0 to 500 g of soil in all, at 0 to 60 °C. The name is 1 to 64 ASCII letters, digits, `-` or `_`, and so is the batch's, which may be left out. `ahead`, here and in `RACK`, counts the racks due out before it as the order now stands. |
 | `RACK name` | Says whether the rack is `waiting`, `on_belt` or `finished`, and gives its place or its record. |
 | `TANKS` | Replies `OK 4`, and then a line for each tank. An empty tank's readings are `none`. |
 | `STATUS` | Gives the belt's speed, and what limits it: `none`, `heat`, `soil`, `detergent`, `low_water`, `dump`, `exit_blocked` or `no_racks`. |
 | `ESTIMATE` | Says when the last rack will come out if no more are fed. If the exit is blocked or the water is off, it supposes that's put right at once, and `assuming` lists `exit_clear`, `water_on` or both. |
+| `ESTIMATE batch` | The same for the last of a batch's racks, allowing for all the others in the machine. `racks` counts the batch's that have yet to come out. With none, `clear_at` is now. |
+| `BATCH batch` | Replies `OK waiting=W on_belt=B clean=C rewash=R clean_plates=P rushed=no` (or `yes`). The first four count racks, and P is the plates on the clean ones. |
+| `REWASHES batch` | Replies `OK n`, and then n lines of `rack=NAME reason=REASON`: the batch's racks that are marked rewash, in the order they came out. With over 100, it gives the latest 100. |
+| `RUSH batch` | Makes the batch rushed, and moves its waiting racks up. Replies `OK moved=N`, the number that gained a place. Repeating it changes nothing. |
 | `EXIT BLOCKED`, `EXIT CLEAR` | Blocks the exit, which stops the belt, or clears it. |
 | `WATER OFF`, `WATER ON` | Turns the fresh water supply off or on. |
 | `RUNOUT` | Carries out the racks that are in the tunnel with the sprays off, as when they're stranded without water. |
@@ -57,10 +61,22 @@ A request is one line, of up to 256 bytes. The reply is `OK …` or `ERR reason`
 | `name_taken` | That rack has been fed already. So it's safe to repeat a `FEED` whose reply was lost. |
 | `pile_full` | 1,000 racks have yet to come out. |
 | `unknown_rack` | It was never fed, or its record is older than the latest 100,000. |
+| `unknown_batch` | `RACK` knows none of the batch's racks. |
 | `busy` | The server has no room for another connection, and closes it, or it stopped during an `ESTIMATE`. Try again. |
 | `bad_command` | The line isn't a request, or a value is out of range. The connection is closed. |
 
 A connection that's silent for a real minute is closed.
+
+### Batches
+
+A batch is known, and stays rushed, for just as long as `RACK` knows one of its racks, and only
+those racks are counted. After that, its name starts a new batch. A batch may have the same name as
+a rack.
+
+`RUSH` takes the batch's waiting racks frontmost first. Each passes the waiting racks ahead of it
+until it reaches the front of the pile, a rack of any rushed batch, or a rack that has already been
+passed 50 times in all. A rack that's fed to a rushed batch joins the back, and moves up at once in
+the same way.
 
 ### A rack's record
 
@@ -87,14 +103,28 @@ These hold for every sequence of commands. The numbers are those above and in NO
   comes out has had the full treatment, unless it was run out. Only a `RUNOUT` starts that.
 
 **The belt**
-- While the exit is blocked, no rack moves, goes in or comes out, and only clearing it unblocks it.
-- The machine never loses, repeats or reorders a rack, and one that leaves has a record. Each rack on
-  the belt moves at the speed that `STATUS` gave, and leaves when it reaches the end.
+- While the exit is blocked, no rack on the belt moves, and none goes in or comes out. Only clearing
+  it unblocks it.
+- The machine never loses or repeats a rack, only moving up changes their order, and one that leaves
+  has a record. Each rack on the belt moves at the speed that `STATUS` gave, and leaves when it
+  reaches the end.
 - The belt stops, slows and runs at top speed just when NOTES.md says, and `limited_by` names a cause
   that's true. It says `dump` only while a tank is draining, or is dirty enough to be dumped.
 - The next rack goes in whenever the sprays are on and there's room, unless a dump is due. With an
   empty tunnel, one goes in just when `STATUS` said that the belt would move.
 - The belt's exact speed between 8 and 25 is only tested. So is that a stopped belt does start again.
+
+**Batches**
+- At most 50 racks that were fed after a rack come out before it. Each was in a rushed batch when it
+  passed, and never in the rack's own.
+- `RUSH`, and a `FEED` to a rushed batch, move that batch's waiting racks just as far as the rule
+  above says, and leave the other racks in their order. They don't touch the belt or the tanks.
+  `moved` counts the racks that gained a place.
+- Only `RUSH` makes a batch rushed, and it stays so for just as long as it's known. A repeated
+  `RUSH`, or a refused `RUSH` or `FEED`, changes nothing.
+- A batch is known just when one of its racks is. Its counts, plates and latest 100 rewashes are
+  those of the racks and records that `RACK` finds, and the text for `BATCH` and `REWASHES` gives
+  them.
 
 **The tanks**
 - A heater is never on, and adds no heat, while its tank is less than half full.
@@ -113,8 +143,8 @@ These hold for every sequence of commands. The numbers are those above and in NO
 - The text for `RACK`, `TANKS` and `STATUS` gives the machine's own value in each field, and `RACK`
   says `verdict=clean` only for a clean rack. Working out `plates_c`, and that `fed_at` and
   `entered_at` are the right seconds, is only tested.
-- An estimate counts the racks rightly, and lists an assumption just when the exit is blocked or
-  the water is off. Its time is only tested.
+- An estimate counts the racks of the machine or the batch rightly, and lists an assumption just
+  when the exit is blocked or the water is off. Its time is only tested.
 
 The proofs stop short of the connection. That a line is parsed into the right command, and that the
 right text is sent back for it, is only tested.
@@ -125,17 +155,22 @@ Besides what's named above: the rates of heating and cleaning, the simulated clo
 
 - src/inspector.tests watches random and extreme banquets every second. It checks each record against
   its own stopwatch, and that the pile is cleared at exactly the estimated second.
+- src/state.tests follows random batches with a slow model, on a machine that keeps few records. It
+  checks the order, the counts, and that a batch's last rack comes out at exactly the estimated
+  second.
 - src/main.tests sends the server random commands, and compares every reply with that of a second
   machine that gets the same commands at the same seconds.
-- test/run.stet washes 1,000 racks on the built server while 100 clients poll it. It also checks that
-  a reply doesn't wait for the estimates that were sent after it.
+- test/run.stet washes 1,000 racks on the built server while 100 clients poll it, and then rushes a
+  batch through 950 more. It also checks that a reply doesn't wait for the estimates that were sent
+  after it.
 - test/busy.stet fills the built server with connections, and checks that the next gets `ERR busy`.
 
-The `ERR busy` for an `ESTIMATE` that a shutdown interrupts is neither proved nor tested.
+The `ERR busy` for an `ESTIMATE` that a shutdown interrupts is neither proved nor tested. That
+`BATCH` stays quick with 100,000 records was only measured by hand.
 
 ## What's checked at run time
 
 Arithmetic ranges, so the proofs are about the calls that stay within them. A bug that broke one
 while the machine was running would stop the server, and so would its heat meter overflowing, after
 some ten years of nonstop washing at `--speed 1000`. An estimate gives up after an hour of simulated
-time for each rack, which would end only that connection.
+time for each rack in the machine, which would end only that connection.
