@@ -1,7 +1,11 @@
 # Notes
 
 ## Open questions
-None.
+- May `NEXT` break the limit of 50 in rule 3? Its ticket puts a batch at the front of the pile, but
+  doesn't name that rule, so the rule is kept. Feed `a`, and then x1 to x51 in batch `x`. `NEXT x`
+  gives `OK moved=50`, and x51 stays behind `a`. Likewise, once 50 later racks have gone before `a`,
+  no `NEXT` gets another past it, however urgent, and the reply doesn't say that it was held back.
+  Lifting the limit would let a rack wait for ever.
 
 ## What must always hold
 1. A rack is marked clean only if it got the full wash time and rinse temperature.
@@ -15,6 +19,7 @@ None.
    estimate gave, provided that what it lists under `assuming` is put right at once.
 8. Only a `RUNOUT` cuts a rack's treatment short.
 9. A batch's counts and rewashes always agree with what `RACK` says of its racks.
+10. `NEXT` changes nothing on the belt or in the tanks.
 
 ## Other rules that a user would notice
 - The machine starts full, hot and dosed. The water and detergent for that count as used.
@@ -39,8 +44,13 @@ None.
 - A `RUNOUT` waits for a blocked exit, can't be called off, and does nothing if the tunnel is empty.
   Racks in the pile wait until it's over.
 - A rack that needs rewashing isn't fed again automatically, and has to be fed under a new name.
-- Only moving up changes the order of the racks. It touches the pile alone, so it also works with
-  the exit blocked, with the water off, and during a dump or a run-out.
+- Only moving up, by `RUSH`, `NEXT` or a `FEED` to a rushed batch, changes the order of the racks. It
+  touches the pile alone, so it also works with the exit blocked, with the water off, and during a
+  dump or a run-out.
+- `NEXT` puts a batch's waiting racks at the front of the pile, ahead of other rushed batches too.
+  A rack stops short only where passing one more would break rule 3.
+- The 50 of rule 3 are the later racks that have come out or are now ahead, whichever command moved
+  them. So two batches can swap places by `NEXT` any number of times without using the limit up.
 - A rushed rack gets the same treatment and verdict as any other, waits for a due dump, and counts
   toward the limit of 1,000.
 - A refused `FEED` changes nothing, and starts no batch.
