@@ -25,13 +25,15 @@ pub data Slot { position_mm: Int, entered_at: Int }
 pub type Conveyor {
   pub readonly racks: List<Rack> = [],
   pub readonly slots: List<Slot> = [],
+  pub readonly racks_fed: Size = 0,
   pub readonly turns: ProofOnly<List<Turn>> = proof_only([]),  // of all racks ever fed
 }
   // No rack is starved. The last of `turns` are those of `racks`, and the rest have come out.
-  claim fairness.is_fair(@turns) and @racks.size <= @turns.size
+  claim fairness.is_fair(@turns) and @racks.size <= @turns.size and @turns.size == @racks_fed
   claim every i, rack in @racks {
     at = @turns.size - @racks.size + i
-    @turns[at].load == rack.load and fairness.times_overtaken(@turns, at) <= rack.times_passed
+    @turns[at] == Turn { number: rack.number, load: rack.load }
+      and fairness.times_overtaken(@turns, at) == rack.overtakers
   }
   claim every method except [feed, move_up] { @turns == old @turns }
   claim @slots.size <= @racks.size
@@ -70,12 +72,13 @@ pub spec fn Conveyor.is_on_track(self, lead_mm: Int) -> Bool {
 }
 
 pub fn Conveyor.feed(edit self, take rack: Rack) {
-  proved require rack.treatment.is_blank()
+  proved require rack.treatment.is_blank() and rack.number == @racks_fed and rack.overtakers == 0
 
   claim @turns == old @turns + [Turn { number: old @turns.size, load: rack.load }]
 
   @turns = proof_only(@turns + [Turn { number: @turns.size, load: rack.load }])
   @racks.push(rack)
+  @racks_fed += 1
 }
 
 // Moves the waiting rack at `from` past all the racks that it may pass, and returns its new index.
@@ -95,7 +98,7 @@ pub fn Conveyor.move_up(edit self, from: Size, rushed: Rushed) -> Size {
     spec turn = @turns.size - @racks.size + place
     proof fairness.passing_is_fair(@turns, turn)
     @turns = proof_only(@turns.swapped(turn - 1, turn))
-    @racks[place - 1].note_passed()
+    @racks[place].pass(edit @racks[place - 1])
     @racks.swap(place - 1, place)
     place -= 1
   }

@@ -61,7 +61,7 @@ pub fn Machine.feed(edit self, load: Load) {
   claim @conveyor.loads() == old @conveyor.loads() + [load]
   claim @conveyor.racks.last() is some(rack) and rack.is_as_fed(load, @now)
 
-  rack = Rack(load, @now)
+  rack = Rack(load, @now, @conveyor.racks_fed)
   @meters.came_in.add(rack.contents())
   @conveyor.feed(rack)
 }

@@ -138,7 +138,7 @@ test "spent water is dumped in a rush, once the tunnel has emptied" {
 fn machine_with_soil(zone: Zone, ppm: Int) -> Machine {
   var tanks = Machine().tanks, meters = Meters {}
   while tanks.all()[Int(zone)].water.soil_ppm() is some(reading) and reading <= ppm {
-    var rack = Rack(Load { name: "dirt", plates: 1, soil_grams: ppm / 40, celsius: 60 }, 0)
+    var rack = Rack(Load { name: "dirt", plates: 1, soil_grams: ppm / 40, celsius: 60 }, 0, 0)
     tanks.spray(zone, edit rack)
     tanks.tick(has_supply: true, edit meters)
   }
@@ -305,4 +305,16 @@ test "a rack is passed 50 times in all, even by racks that have since come out" 
   }
 
   expect machine.feed_rushed("x50") == machine.conveyor.racks.size - 1
+}
+
+test "a rack that wins its place back is no longer counted as overtaken" {
+  var machine = Machine(), rushed = Rushed()
+  machine.feed_racks(1)
+  machine.feed(Load { name: "y1", plates: 18, soil_grams: 40, celsius: 10, batch: "y" })
+  expect machine.feed_rushed("x1") == 0
+  expect machine.conveyor.racks.map(rack => rack.overtakers) == [0, 1, 1]
+
+  rushed.add("y")
+  expect machine.move_up(2, rushed) == 0
+  expect machine.conveyor.racks.map(rack => rack.overtakers) == [0, 0, 2]
 }

@@ -29,7 +29,8 @@ const film_ml = 150
 pub type Rack {
   pub readonly load: Load,
   pub readonly fed_at: Int,
-  pub readonly times_passed: Size = 0,  // by rushed racks, while it was in the pile
+  pub readonly number: Size,          // of racks that were fed before it
+  pub readonly overtakers: Size = 0,  // racks fed after it that are ahead of it, or have come out
   pub readonly treatment: Treatment = Treatment(),
   heat: Amount,        // in the rack and its plates
   stuck_soil: Amount,  // mg
@@ -37,28 +38,30 @@ pub type Rack {
 }
   claim @film.ml <= film_ml
 
-pub fn Rack.new(load: Load, now: Int) -> Rack {
-  claim result.is_as_fed(load, now)
+pub fn Rack.new(load: Load, now: Int, number: Size) -> Rack {
+  claim result.is_as_fed(load, now) and result.number == number
 
   heat = load.equivalent_ml() * load.celsius * degree
-  Rack { load, fed_at: now, heat, stuck_soil: load.soil_grams * 1000 }
+  Rack { load, fed_at: now, number, heat, stuck_soil: load.soil_grams * 1000 }
 }
 
 // Whether the rack is dry, and just as dirty and as warm as the kitchen said.
 pub spec fn Rack.is_as_fed(self, load: Load, now: Int) -> Bool {
   @load == load
     and @fed_at == now
-    and @times_passed == 0
+    and @overtakers == 0
     and @film == Water {}
     and @stuck_soil == 1000 * load.soil_grams
     and @temperature() == 1000 * load.celsius
 }
 
-pub fn Rack.note_passed(edit self) { @times_passed += 1 }
+// Passing a rack that was fed later only wins back the place that it took.
+pub fn Rack.pass(edit self, edit ahead: Rack) {
+  if ahead.number < @number { ahead.overtakers += 1 } else { @overtakers -= 1 }
+}
 
-pub spec fn Rack.is_once_passed(self, before: Rack) -> Bool {
-  @times_passed == before.times_passed + 1
-    and Rack { ..self, times_passed: before.times_passed } == before
+pub spec fn Rack.is_same_but_for_overtakers(self, before: Rack) -> Bool {
+  Rack { ..self, overtakers: before.overtakers } == before
 }
 
 fn Load.equivalent_ml(self) -> Amount { rack_equivalent_ml + @plates * plate_equivalent_ml }

@@ -1,5 +1,5 @@
 fn greasy_rack() -> Rack {
-  Rack(Load { name: "a", plates: 10, soil_grams: 100, celsius: 10 }, 0)
+  Rack(Load { name: "a", plates: 10, soil_grams: 100, celsius: 10 }, 0, 0)
 }
 
 // A liter of water, so that each mg is one ppm.

@@ -45,7 +45,7 @@ test "a rack that's still dirty says so" {
 }
 
 test "one cold second of rinse is what the record shows" {
-  var rack = Rack(Load { name: "a", plates: 1, soil_grams: 0, celsius: 30 }, 0)
+  var rack = Rack(Load { name: "a", plates: 1, soil_grams: 0, celsius: 30 }, 0, 0)
   for second in 0..50 {
     var spray = Water {
       ..water.fresh(400, if second == 45 { 81_999 } else { 86_000 }),

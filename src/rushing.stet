@@ -2,8 +2,8 @@
 import shared_state { Table, Visitor }
 import ./rack { Load, Name, Rack }
 
-// No rack is passed more often than this, so none waits forever.
-const max_times_passed = 50
+// No more racks than this that were fed after a rack come out before it, so none waits forever.
+const max_overtakers = 50
 
 pub type Rushed { batches: Table<Name, ()> = Table() }
 
@@ -21,18 +21,18 @@ pub fn Rushed.remove(edit self, batch: Name) { @batches.remove(batch) }
 pub fn can_be_passed(rack: Rack, rushed: Rushed) -> Bool {
   claim result == not holds_its_place(rack, rushed)
 
-  rack.times_passed < max_times_passed and not rushed.has(rack.load.batch)
+  rack.overtakers < max_overtakers and not rushed.has(rack.load.batch)
 }
 
 // ## The rules for moving up
 // These repeat the limit on purpose, so that a slip in the code above is caught.
 
 pub spec fn holds_its_place(rack: Rack, rushed: Rushed) -> Bool {
-  rack.times_passed >= 50 or rushed.has(rack.load.batch)
+  rack.overtakers >= 50 or rushed.has(rack.load.batch)
 }
 
 // Whether the rack at `from` has gone to `to`, past racks that it may pass. Each of those is a
-// place further back and has been passed once more, and nothing else has changed.
+// place further back, and nothing else has changed but their counts of overtakers and its own.
 pub spec fn has_moved_up(
   before: [Rack],
   after: [Rack],
@@ -42,10 +42,12 @@ pub spec fn has_moved_up(
 ) -> Bool {
   0 <= to <= from < before.size
     and after.size == before.size
-    and after[to] == before[from]
+    and after[to].is_same_but_for_overtakers(before[from])
+    and (to < from or after[to] == before[from])
     and (every i in 0..after.size { to <= i <= from or after[i] == before[i] })
     and every i in to + 1..from + 1 {
-      after[i].is_once_passed(before[i - 1]) and not holds_its_place(before[i - 1], rushed)
+      after[i].is_same_but_for_overtakers(before[i - 1])
+        and not holds_its_place(before[i - 1], rushed)
     }
 }
 

@@ -182,7 +182,7 @@ pub fn State.rush(edit self, batch: Name) -> Size? {
   claim (old @rushed).has(batch)
     or is_moved_up(batch, @machine.conveyor, @rushed, @machine.conveyor.racks.size)
 
-  // It passes no rack that was already rushed, or that had been passed 50 times.
+  // It passes no rack that was already rushed, or that 50 others had overtaken.
   claim every i, rack in old @machine.conveyor.racks {
     if rack.load.batch != batch and rushing.holds_its_place(rack, @rushed) {
       @machine.conveyor.racks[i] == rack
