@@ -113,6 +113,13 @@ pub spec fn Conveyor.is_held_back(self, index: Int, rushed: Rushed) -> Bool {
     or (0 < index <= @racks.size and rushing.holds_its_place(@racks[index - 1], rushed))
 }
 
+// Whether each of the batch's waiting racks before `end` is as far up as it may go.
+pub spec fn Conveyor.is_moved_up(self, batch: Name, rushed: Rushed, end: Int) -> Bool {
+  every i in @slots.size..min(end, @racks.size) {
+    if @racks[i].load.batch == batch { @is_held_back(i, rushed) }
+  }
+}
+
 // Whether a rack is waiting, and the one before it has gone its own length into the tunnel.
 pub spec fn Conveyor.can_admit(self) -> Bool {
   @racks.size > @slots.size and (@slots.is_empty() or @slots[@slots.size - 1].position_mm >= 500)

@@ -4,7 +4,7 @@ import ./controller { Pace }
 import ./conveyor { BeltSpeed, Conveyor }
 import ./dumping { DumpPlan }
 import ./meters { Meters }
-import ./rack { Load, Rack }
+import ./rack { Load, Name, Rack }
 import ./record { Record }
 import ./rushing { Rushed }
 import ./tank { Zone }
@@ -38,7 +38,9 @@ pub type Machine {
       and (old @conveyor.racks)[..@conveyor.slots.size].is_prefix_of(@conveyor.racks)
   }
   // Only moving up changes the order of the pile.
-  claim every method except [tick, move_up] { (old @conveyor.racks).is_prefix_of(@conveyor.racks) }
+  claim every method except [tick, move_up, move_batch_up] {
+    (old @conveyor.racks).is_prefix_of(@conveyor.racks)
+  }
   claim every method except [handle] { @is_left_alone_since(old self) }
 
 // Only the kitchen blocks or clears the exit, turns the water off or on, and starts a run-out.
@@ -75,6 +77,49 @@ pub fn Machine.move_up(edit self, from: Size, rushed: Rushed) -> Size {
   claim result >= @conveyor.slots.size and @conveyor.is_held_back(result, rushed)
 
   @conveyor.move_up(from, rushed)
+}
+
+// Moves a batch's waiting racks up, frontmost first, and returns the number that gained a place.
+pub fn Machine.move_batch_up(edit self, batch: Name, rushed: Rushed) -> Size {
+  proved require rushed.has(batch)
+
+  claim is_permutation(@conveyor.loads(), old @conveyor.loads())
+  claim @conveyor.is_moved_up(batch, rushed, @conveyor.racks.size)
+  claim every i, rack in old @conveyor.racks {
+    if rack.load.batch != batch and rushing.holds_its_place(rack, rushed) {
+      @conveyor.racks[i] == rack
+    }
+  }
+
+  claim rushing.others(batch, @conveyor.loads()) == rushing.others(batch, old @conveyor.loads())
+  claim result
+    == rushing.count_moved(batch, old @conveyor.loads(), @conveyor.loads(), @conveyor.racks.size)
+
+  // A rack that moves up leaves those that were behind it where they are, so none is skipped.
+  var moved: Size = 0
+  for i in @conveyor.slots.size..@conveyor.racks.size {
+    // The claims hold for the racks before `i`, and the rest are as they were.
+    invariant is_permutation(@conveyor.loads(), old @conveyor.loads())
+    invariant every j in i..@conveyor.racks.size { @conveyor.racks[j] == old @conveyor.racks[j] }
+
+    invariant every j, rack in old @conveyor.racks {
+      if rack.load.batch != batch and rushing.holds_its_place(rack, rushed) {
+        @conveyor.racks[j] == rack
+      }
+    }
+
+    invariant @conveyor.is_moved_up(batch, rushed, i)
+    invariant moved == rushing.count_moved(batch, old @conveyor.loads(), @conveyor.loads(), i)
+
+    if @conveyor.racks[i].load.batch != batch { continue }
+    spec before = @conveyor.loads()
+    place = @move_up(i, rushed)
+    if place < i { moved += 1 }
+    proof rushing.keeps_the_others(batch, before, @conveyor.loads(), i, place)
+    proof rushing.counts_one_move(batch, old @conveyor.loads(), before, @conveyor.loads(), i, place)
+  }
+
+  moved
 }
 
 // What the kitchen can do to the machine, apart from feeding it and ordering its pile.

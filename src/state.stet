@@ -180,7 +180,7 @@ pub fn State.rush(edit self, batch: Name) -> Size? {
   claim identical(@archive, old @archive)
   claim is_permutation(@machine.conveyor.loads(), old @machine.conveyor.loads())
   claim (old @rushed).has(batch)
-    or is_moved_up(batch, @machine.conveyor, @rushed, @machine.conveyor.racks.size)
+    or @machine.conveyor.is_moved_up(batch, @rushed, @machine.conveyor.racks.size)
 
   // It passes no rack that was already rushed, or that 50 others had overtaken.
   claim every i, rack in old @machine.conveyor.racks {
@@ -204,49 +204,7 @@ pub fn State.rush(edit self, batch: Name) -> Size? {
   if not is_known(batch, @machine.conveyor, @archive) { return none }
   if @rushed.has(batch) { return 0 }
   @rushed.add(batch)
-
-  // A rack that moves up leaves those that were behind it where they are, so none is skipped.
-  var moved: Size = 0
-  for i in @machine.conveyor.slots.size..@machine.conveyor.racks.size {
-    // The claims hold for the racks before `i`, and the rest are as they were.
-    invariant is_permutation(@machine.conveyor.loads(), old @machine.conveyor.loads())
-    invariant every j in i..@machine.conveyor.racks.size {
-      @machine.conveyor.racks[j] == old @machine.conveyor.racks[j]
-    }
-
-    invariant every j, rack in old @machine.conveyor.racks {
-      if rack.load.batch != batch and rushing.holds_its_place(rack, @rushed) {
-        @machine.conveyor.racks[j] == rack
-      }
-    }
-
-    invariant is_moved_up(batch, @machine.conveyor, @rushed, i)
-    invariant moved
-      == rushing.count_moved(batch, old @machine.conveyor.loads(), @machine.conveyor.loads(), i)
-
-    if @machine.conveyor.racks[i].load.batch != batch { continue }
-    spec before = @machine.conveyor.loads()
-    place = @machine.move_up(i, @rushed)
-    if place < i { moved += 1 }
-    proof rushing.keeps_the_others(batch, before, @machine.conveyor.loads(), i, place)
-    proof rushing.counts_one_move(
-      batch,
-      old @machine.conveyor.loads(),
-      before,
-      @machine.conveyor.loads(),
-      i,
-      place,
-    )
-  }
-
-  moved
-}
-
-// Whether each of the batch's waiting racks before `end` is as far up as it may go.
-spec fn is_moved_up(batch: Name, conveyor: Conveyor, rushed: Rushed, end: Int) -> Bool {
-  every i in conveyor.slots.size..min(end, conveyor.racks.size) {
-    if conveyor.racks[i].load.batch == batch { conveyor.is_held_back(i, rushed) }
-  }
+  @machine.move_batch_up(batch, @rushed)
 }
 
 pub fn State.handle(edit self, event: Event) {
