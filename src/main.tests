@@ -173,11 +173,12 @@ test "a refused rack starts no batch, and an unknown batch leaves the connection
     with scenarios {
   with_server(() => {
     expect ask("FEED a 18 40 10\nFEED a 18 40 10 x") == "OK ahead=0\nERR name_taken"
-    for request in ["BATCH", "REWASHES", "ESTIMATE", "RUSH"] {
+    for request in ["BATCH", "REWASHES", "ESTIMATE", "RUSH", "NEXT"] {
       expect ask("{request} x\n{request} a") == "ERR unknown_batch\nERR unknown_batch"
     }
 
     expect ask("STATUS").starts_with("OK now=")
+    expect ask("FEED x1 18 40 10 x\nBATCH x").ends_with(" rushed=no")
   })
 }
 
@@ -352,8 +353,18 @@ test "a batch that's rushed while others feed it ends up in front, in the order 
 
 test "a line that isn't a command closes the connection" with scenarios {
   with_server(() => {
-    line =
-      each("", "tanks", "TANKS now", "x".repeat(300), "RUSH", "BATCH x y", "FEED b 18 40 10 x!")
+    line = each(
+      "",
+      "tanks",
+      "TANKS now",
+      "x".repeat(300),
+      "RUSH",
+      "BATCH x y",
+      "FEED b 18 40 10 x!",
+      "NEXT",
+      "NEXT x y",
+      "NEXT x!",
+    )
     reply = write_bytes("kitchen", "{line}\nTANKS\n", 1s)
     expect reply.bytes() == "ERR bad_command\n"
     expect reply.is_closed()

@@ -8,6 +8,7 @@ pub type Command =
   | batch(Name)
   | rewashes(Name)
   | rush(Name)
+  | next(Name)
   | tanks
   | status
   | estimate(batch: Name?)
@@ -24,6 +25,7 @@ pub fn parse(line: [u8]) -> Command? {
     ["BATCH", batch] => :batch(try Name.of(batch))
     ["REWASHES", batch] => :rewashes(try Name.of(batch))
     ["RUSH", batch] => :rush(try Name.of(batch))
+    ["NEXT", batch] => :next(try Name.of(batch))
     ["TANKS"] => :tanks
     ["STATUS"] => :status
     ["ESTIMATE"] => :estimate(none)

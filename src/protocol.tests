@@ -16,11 +16,11 @@ expect parse("FEED a 9 9 9 9")
   == :feed(Load { name: "a", plates: 9, soil_grams: 9, celsius: 9, batch: "9" })
 
 test "a batch's name has a rack name's form, and nothing follows it" {
-  request = each("FEED a 9 9 9", "BATCH", "REWASHES", "ESTIMATE", "RUSH")
+  request = each("FEED a 9 9 9", "BATCH", "REWASHES", "ESTIMATE", "RUSH", "NEXT")
   expect parse("{request} {each("a", "Mains_2-b", "x".repeat(64))}") is not none
   expect parse("{request} {each("x!", "é", "x".repeat(65), "x y")}") is none
 }
 
-expect parse(each("BATCH", "REWASHES", "RUSH")) is none
+expect parse(each("BATCH", "REWASHES", "RUSH", "NEXT")) is none
 
 test "no line makes the parser panic" (line: List<u8>) { _ = parse(line) }

@@ -36,11 +36,11 @@ pub type State {
   claim every method except [run, tick] {
     @machine.conveyor.slots == old @machine.conveyor.slots and @machine.tanks == old @machine.tanks
   }
-  // Only a rush makes a batch rushed, and it stays so for just as long as it's known.
+  // Only RUSH or NEXT makes a batch rushed, and it stays so for just as long as it's known.
   claim every batch: Name {
     if @rushed.has(batch) { @knows_batch(batch) }
   }
-  claim every method except [rush] {
+  claim every method except [rush, put_next] {
     every batch: Name {
       @rushed.has(batch) == ((old @rushed).has(batch) and @knows_batch(batch))
     }
@@ -205,6 +205,16 @@ pub fn State.rush(edit self, batch: Name) -> Size? {
   if @rushed.has(batch) { return 0 }
   @rushed.add(batch)
   @machine.move_batch_up(batch, @rushed)
+}
+
+// Rushes a batch past the other rushed batches too, though never so far that a rack is starved.
+// Returns the number of racks that gained a place, or none if the batch is unknown.
+pub fn State.put_next(edit self, batch: Name) -> Size? {
+  if not is_known(batch, @machine.conveyor, @archive) { return none }
+  if not @rushed.has(batch) { @rushed.add(batch) }
+
+  // Just this once, its racks move up as if no other batch were rushed.
+  @machine.move_batch_up(batch, Rushed.only(batch))
 }
 
 pub fn State.handle(edit self, event: Event) {

@@ -58,6 +58,11 @@ fn run_command(command: Command) -> Text {
       moved = shared_state.change(Shared, (state, _) => state.rush(batch)) else return unknown_batch
       "OK moved={moved}"
     }
+    :next(batch) => {
+      moved =
+        shared_state.change(Shared, (state, _) => state.put_next(batch)) else return unknown_batch
+      "OK moved={moved}"
+    }
     :tanks => shared_state.read(Shared, state => replies.tank_list(state.machine.tanks))
     :status => shared_state.read(Shared, state => replies.status(state.machine))
     :estimate(batch) => {

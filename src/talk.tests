@@ -111,6 +111,128 @@ test "a rushed rack counts toward the limit of 1,000, and one that's refused pas
   expect ask("RACK m1") == "OK state=waiting ahead=1"
 }
 
+// Feeds racks whose names are one letter to no batch, and the others to that of their first letter.
+fn feed_each(racks: [Str]) {
+  for rack in racks {
+    batch = if rack.size > 1 { rack[..1] } else { "" }
+    expect ask("FEED {rack} 18 40 10 {batch}").starts_with("OK ahead=")
+  }
+}
+
+fn expect_pile(racks: [Str]) {
+  for i, rack in racks { expect ask("RACK {rack}") == "OK state=waiting ahead={i}" }
+}
+
+test "the top table's racks go next, ahead of the rushed mains" {
+  _ = ask("EXIT BLOCKED")
+  feed_batch("mains", 40)
+  feed_batch("top", 2, "18 20 10")
+  expect ask("RUSH mains") == "OK moved=0" and ask("RUSH top") == "OK moved=0"
+  expect ask("ESTIMATE top") == "OK racks=2 seconds=1411 clear_at=1411 assuming=exit_clear"
+
+  expect ask("NEXT top") == "OK moved=2"
+  expect ask("NEXT top") == "OK moved=0"
+  expect_pile(["t1", "t2", "m1"])
+  expect ask("ESTIMATE top") == "OK racks=2 seconds=134 clear_at=134 assuming=exit_clear"
+  expect ask("ESTIMATE mains") == "OK racks=40 seconds=1403 clear_at=1403 assuming=exit_clear"
+
+  _ = ask("EXIT CLEAR")
+  run_until(1403)
+  expect ask("RACK t2").starts_with("OK state=finished verdict=clean ")
+  expect left_at("t2") == 134 and left_at("m40") == 1403
+}
+
+test "the latest NEXT wins, and a RUSH doesn't undo it" {
+  _ = ask("EXIT BLOCKED")
+  feed_each(["a", "x1", "y1", "b", "x2", "y2"])
+  expect ask("NEXT x") == "OK moved=2"
+  expect ask("BATCH x") == "OK waiting=2 on_belt=0 clean=0 rewash=0 clean_plates=0 rushed=yes"
+
+  expect ask("NEXT y") == "OK moved=2"
+  expect_pile(["y1", "y2", "x1", "x2", "a", "b"])
+  expect ask("RUSH x") == "OK moved=0"
+  expect ask("NEXT x") == "OK moved=2"
+
+  _ = ask("EXIT CLEAR")
+  run_until(600)
+  expect ["x1", "x2", "y1", "y2", "a", "b"].map(rack => left_at(rack)).is_sorted()
+}
+
+test "NEXT acts once, so a rack that's fed afterwards is only rushed" {
+  _ = ask("EXIT BLOCKED")
+  _ = ask("WATER OFF")
+  feed_each(["a", "y1", "x1"])
+  expect ask("RUSH y") == "OK moved=1" and ask("NEXT x") == "OK moved=1"
+  expect ask("FEED x2 18 40 10 x") == "OK ahead=2"
+  expect_pile(["x1", "y1", "x2", "a"])
+
+  expect ask("NEXT x") == "OK moved=1"
+  expect_pile(["x1", "x2", "y1", "a"])
+}
+
+test "NEXT doesn't pass the racks on the belt" {
+  feed_batch("y", 3)
+  _ = ask("RUSH y")
+  run_until(30)
+  expect ask("FEED x1 18 40 10 x") == "OK ahead=3"
+  expect ask("NEXT x") == "OK moved=1"
+  expect ask("RACK x1") == "OK state=waiting ahead=2"
+  expect ask("ESTIMATE x") == "OK racks=1 seconds=124 clear_at=154 assuming=nothing"
+  expect ask("ESTIMATE y") == "OK racks=3 seconds=144 clear_at=174 assuming=nothing"
+
+  run_until(600)
+  expect ["y1", "y2", "x1", "y3"].map(rack => left_at(rack)) == [106, 132, 154, 174]
+}
+
+test "NEXT makes a batch rushed even if none of its racks is waiting" {
+  feed_batch("x", 1)
+  run_until(10)
+  expect ask("NEXT x") == "OK moved=0"
+  expect ask("BATCH x") == "OK waiting=0 on_belt=1 clean=0 rewash=0 clean_plates=0 rushed=yes"
+}
+
+test "NEXT doesn't put a 51st later rack before any rack, rushed or not" {
+  first = each("a", "y1")
+  feed_each([first])
+  _ = ask("RUSH y")
+  feed_batch("x", 51)
+  expect ask("NEXT x") == "OK moved=50"
+  expect ask("NEXT x") == "OK moved=0"
+  expect ask("RACK {first}") == "OK state=waiting ahead=50"
+  expect ask("RACK x51") == "OK state=waiting ahead=51"
+
+  // Another batch still gets as far as it can.
+  feed_batch("top", 1)
+  expect ask("NEXT top") == "OK moved=1"
+  expect ask("RACK t1") == "OK state=waiting ahead=51"
+}
+
+test "two batches can take the front from each other any number of times" {
+  feed_each(["a"])
+  feed_batch("x", 20)
+  feed_batch("y", 30)
+  for _ in 0..60 {
+    expect ask("NEXT y") == "OK moved=30" and ask("RACK y1") == "OK state=waiting ahead=0"
+    expect ask("NEXT x") == "OK moved=20" and ask("RACK x1") == "OK state=waiting ahead=0"
+  }
+}
+
+test "a batch of over 50 goes next in full, past racks that were fed after it" {
+  feed_batch("mains", 60)
+  feed_batch("top", 2)
+  expect ask("NEXT top") == "OK moved=2"
+  expect ask("NEXT mains") == "OK moved=60"
+  expect ask("RACK t1") == "OK state=waiting ahead=60"
+}
+
+test "racks that NEXT moved count toward the 50 that stop a RUSH" {
+  feed_each(["a"])
+  feed_batch("x", 49)
+  feed_batch("y", 2)
+  expect ask("NEXT x") == "OK moved=49" and ask("RUSH y") == "OK moved=1"
+  expect ask("RACK a") == "OK state=waiting ahead=50"
+}
+
 // Washes light racks with no batch, until the last has come out.
 fn wash_others(first: Int, count: Int) {
   shared_state.change(Shared, (state, _) => {
