@@ -190,6 +190,7 @@ type Batch = a | x
 type Step =
   | feed(Label, Plates, SoilGrams, Celsius, Batch?)
   | rush(Batch)
+  | next(Batch)
   | happen(Event)
   | pause(RealSeconds)
 
@@ -274,6 +275,10 @@ fn Twin.take_step(edit self, step: Step) {
       reply = @ask("RUSH {batch.name}")
       expect reply == @rush(batch.name)
     }
+    :next(batch) => {
+      reply = @ask("NEXT {batch.name}")
+      expect reply == @rush(batch.name, is_next: true)
+    }
     :happen(event) => {
       expect @ask(line_for(event)) == "OK"
       @machine.handle(event)
@@ -282,13 +287,14 @@ fn Twin.take_step(edit self, step: Step) {
   }
 }
 
-fn Twin.rush(edit self, batch: Name) -> Text {
+fn Twin.rush(edit self, batch: Name, is_next: Bool = false) -> Text {
   if @batch_replies(batch).starts_with("ERR") { return "ERR unknown_batch" }
   @rushed.add(batch)
+  rushed = if is_next { Rushed.only(batch) } else { copy @rushed }
   var moved = 0
   for i, rack in copy @machine.conveyor.racks {
     is_waiting = i >= @machine.conveyor.slots.size
-    if is_waiting and rack.load.batch == batch { moved += Int(@machine.move_up(i, @rushed) < i) }
+    if is_waiting and rack.load.batch == batch { moved += Int(@machine.move_up(i, rushed) < i) }
   }
 
   "OK moved={moved}"
@@ -348,6 +354,19 @@ test "a batch that's rushed while others feed it ends up in front, in the order 
     for (reply, place) in [(replies[1], places[1]), (replies[3], places[2])] {
       expect number(reply, "ahead") == place + Int(place < moved)
     }
+  })
+}
+
+test "batches that are sent next at once each end up in one piece" with scenarios {
+  with_server(() => {
+    _ = ask("EXIT BLOCKED\nFEED a 18 40 10")
+    _ = ask(["x1", "y1", "x2", "y2"].map(name => "FEED {name} 18 40 10 {name[..1]}").join("\n"))
+    lines = ["NEXT x", "NEXT y"]
+    replies = simulate(only: [], () => tasks.map_index(2, i => ask(lines[i], "c{i}")))
+    expect replies == ["OK moved=2", "OK moved=2"]
+
+    places = ["x1", "x2", "y1", "y2", "a"].map(name => number(ask("RACK {name}"), "ahead"))
+    expect places is [0, 1, 2, 3, 4] | [2, 3, 0, 1, 4]
   })
 }
 

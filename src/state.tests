@@ -117,7 +117,14 @@ test "a batch stays rushed when its last record is forgotten, if another of its 
 type Label = x | y | z
 type RackCount = Int where 1 <= it <= 30
 type Seconds = Int where 1 <= it <= 300
-type Step = feed(RackCount, Label?, Plates) | rush(Label) | happen(Event) | wait(Seconds)
+
+type Step =
+  | feed(RackCount, Label?, Plates)
+  | rush(Label)
+  | next(Label)
+  | happen(Event)
+  | wait(Seconds)
+
 type Steps = List<Step> where it.size <= 30
 
 // `number` counts the racks as they're fed.
@@ -148,9 +155,13 @@ fn Clerk.is_rushed(self, entry: Entry) -> Bool {
 }
 
 fn Clerk.move_up(edit self, from: Int) -> Int {
-  entry = @unfinished.remove(from)
   stop =
     @unfinished[..from].find_last_where(other => @is_rushed(other) or other.passed_by.size == 50)
+  @move_behind(stop, from)
+}
+
+fn Clerk.move_behind(edit self, stop: Int?, from: Int) -> Int {
+  entry = @unfinished.remove(from)
   place = max(stop.map(i => i + 1) else 0, @on_belt())
   for i in place..from { @unfinished[i].passed_by.push(entry.number) }
   if place < from { @moved_up.add(entry.number) }
@@ -185,6 +196,38 @@ fn Clerk.rush(edit self, batch: Name) {
 
   expect moved
     == @unfinished.count(entry => @place_of(entry.number) < before.place_of(entry.number))
+}
+
+// Whether the rack has as many later racks before it as it may, counted afresh from the order.
+fn Clerk.has_waited_enough(self, entry: Entry) -> Bool {
+  ahead = @unfinished[..@place_of(entry.number)]
+  @finished.count(other => other.number > entry.number)
+      + ahead.count(other => other.number > entry.number)
+    >= 50
+}
+
+fn Clerk.put_next(edit self, batch: Name) {
+  machine = copy @state.machine
+  moved = @state.put_next(batch)
+  expect (moved is not none) == @knows(batch)
+  expect @state.machine.conveyor.slots == machine.conveyor.slots
+  expect @state.machine.conveyor.racks[..@on_belt()] == machine.conveyor.racks[..@on_belt()]
+  expect @state.machine.tanks == machine.tanks
+  if moved is none { return }
+
+  @rushed.add(batch)
+  var gained = 0
+  for from in @on_belt()..@unfinished.size {
+    entry = @unfinished[from]
+    if entry.load.batch != batch { continue }
+    stop = @unfinished[..from].find_last_where(
+      other => other.load.batch == batch
+        or (other.number < entry.number and @has_waited_enough(other))
+    )
+    gained += Int(@move_behind(stop, from) < from)
+  }
+
+  expect moved == gained
 }
 
 fn Clerk.place_of(self, number: Int) -> Int {
@@ -222,6 +265,7 @@ fn Clerk.take_step(edit self, step: Step) {
       @feed(label.map(it => Name(it.name)), plates)
     }
     :rush(label) => @rush(label.name)
+    :next(label) => @put_next(label.name)
     :happen(event) => @state.handle(event)
     :wait(seconds) => for _ in 0..seconds { @wait_one_second() }
   }
@@ -286,4 +330,19 @@ test "three long batches are rushed in any order" {
     :feed(25, :z, 6),
   ]
   follow(round + round + [:rush(first)] + round + [:rush(second)] + round + [:rush(first)], 20)
+}
+
+// The rounds are short enough that some racks are held back by the limit of 50, and others aren't.
+test "three batches go next in any order, again and again" {
+  set_time_limit(120s)
+  (first, second) = (each(Label.all), each(Label.all))
+  round: List<Step> = [
+    :feed(1, none, 1),
+    :feed(9, :x, 18),
+    :feed(12, :y, 1),
+    :wait(each(1, 200)),
+    :feed(15, :z, 6),
+  ]
+  turns: List<Step> = [:next(first), :next(first), :rush(second), :next(second), :rush(first)]
+  follow(round + turns + round + turns + round + [:next(:z), :next(:y), :next(:x)] + turns, 20)
 }

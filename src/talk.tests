@@ -184,6 +184,30 @@ test "NEXT doesn't pass the racks on the belt" {
   expect ["y1", "y2", "x1", "y3"].map(rack => left_at(rack)) == [106, 132, 154, 174]
 }
 
+test "NEXT works during a run-out or a dump, and changes nothing on the belt or in the tanks" {
+  feed_batch("mains", 12, "18 400 10")
+  feed_batch("x", 1)
+  if each(true, false) {
+    run_until(30)
+    _ = ask("RUNOUT")
+  } else {
+    while not ask("STATUS").contains(" limited_by=dump ") {
+      shared_state.change(Shared, (state, _) => state.run(1))
+    }
+  }
+
+  requests = ["STATUS", "TANKS", "RACK m1", "RACK m2"]
+  before = requests.map(line => ask(line))
+  expect ask("NEXT x") == "OK moved=1"
+  expect requests.map(line => ask(line)) == before
+
+  on_belt = shared_state.read(Shared, state => state.machine.conveyor.slots.size)
+  expect ask("RACK x1") == "OK state=waiting ahead={on_belt}"
+  estimate = ask("ESTIMATE x")
+  run_until(3600)
+  expect estimate.ends_with(" clear_at={left_at("x1")} assuming=nothing")
+}
+
 test "NEXT makes a batch rushed even if none of its racks is waiting" {
   feed_batch("x", 1)
   run_until(10)
