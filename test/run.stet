@@ -1,5 +1,5 @@
 // Washes the largest pile that the built server takes, while a hundred clients poll it. Then it
-// rushes a batch through another.
+// rushes a batch through another, and sends each of its two batches next.
 import exec
 import net
 import settings
@@ -90,6 +90,12 @@ fn rush_through_largest_pile(port: net.Port) {
   }
 
   _ = kitchen.ask("RUSH {dessert}", "OK moved=50")
+  _ = kitchen.ask("RACK {longest_name(max_racks)}", "OK state=waiting ahead=50")
+
+  // The mains win all their places back, and lose them again.
+  _ = kitchen.ask("NEXT m", "OK moved={mains}")
+  _ = kitchen.ask("RACK {longest_name(max_racks)}", "OK state=waiting ahead=0")
+  _ = kitchen.ask("NEXT {dessert}", "OK moved=50")
   _ = kitchen.ask("RACK {longest_name(max_racks)}", "OK state=waiting ahead=50")
   clear_exit_after_estimates(port, "ESTIMATE m", mains)
   clear_at = number(kitchen.ask("ESTIMATE {dessert}", "OK racks="), "clear_at")
