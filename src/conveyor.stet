@@ -86,6 +86,7 @@ pub fn Conveyor.move_up(edit self, from: Size, rushed: Rushed) -> Size {
   proved require @slots.size <= from < @racks.size and rushed.has(@racks[from].load.batch)
 
   claim rushing.has_moved_up(old @racks, @racks, from, result, rushed)
+  claim if result == from { identical(self, old self) }
   claim @turns.size == old @turns.size
   claim every at in 0..@turns.size - @racks.size { @turns[at] == old @turns[at] }
   claim result >= @slots.size and @is_held_back(result, rushed)
@@ -117,6 +118,25 @@ pub spec fn Conveyor.is_held_back(self, index: Int, rushed: Rushed) -> Bool {
 pub spec fn Conveyor.is_moved_up(self, batch: Name, rushed: Rushed, end: Int) -> Bool {
   every i in @slots.size..min(end, @racks.size) {
     if @racks[i].load.batch == batch { @is_held_back(i, rushed) }
+  }
+}
+
+// Whether the batch's waiting racks are at the front of the pile. The only other rack that one may
+// be just behind is one that was fed before it, and that 50 others have overtaken already.
+pub spec fn Conveyor.is_next(self, batch: Name) -> Bool {
+  every i in @slots.size + 1..@racks.size {
+    (ahead, rack) = (@racks[i - 1], @racks[i])
+    if rack.load.batch == batch {
+      ahead.load.batch == batch or (ahead.number < rack.number and ahead.overtakers == 50)
+    }
+  }
+}
+
+// The limit never stops a rack from winning its place back.
+pub proof fn stops_only_for_earlier_racks(conveyor: Conveyor) {
+  claim every i in 1..conveyor.racks.size {
+    (ahead, rack) = (conveyor.racks[i - 1], conveyor.racks[i])
+    if ahead.overtakers >= 50 { ahead.number < rack.number and ahead.overtakers == 50 }
   }
 }
 

@@ -33,11 +33,12 @@ pub proof fn passing_is_fair(turns: [Turn], from: Int) {
 
   spec after = turns.swapped(from - 1, from)
   claim is_fair(after)
+  spec is_overtaking = turns[from - 1].number < turns[from].number
   claim every at in 0..turns.size {
     if at == from - 1 {
-      times_overtaken(after, at) <= times_overtaken(turns, from)
+      times_overtaken(after, at) == times_overtaken(turns, from) - Int(not is_overtaking)
     } else if at == from {
-      times_overtaken(after, at) <= times_overtaken(turns, from - 1) + 1
+      times_overtaken(after, at) == times_overtaken(turns, from - 1) + Int(is_overtaking)
     } else {
       times_overtaken(after, at) == times_overtaken(turns, at)
     }

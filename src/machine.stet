@@ -4,7 +4,7 @@ import ./controller { Pace }
 import ./conveyor { BeltSpeed, Conveyor }
 import ./dumping { DumpPlan }
 import ./meters { Meters }
-import ./rack { Load, Name, Rack }
+import ./rack { Load, Name, Rack, are_names_distinct }
 import ./record { Record }
 import ./rushing { Rushed }
 import ./tank { Zone }
@@ -75,13 +75,14 @@ pub fn Machine.move_up(edit self, from: Size, rushed: Rushed) -> Size {
 
   claim rushing.has_moved_up(old @conveyor.racks, @conveyor.racks, from, result, rushed)
   claim result >= @conveyor.slots.size and @conveyor.is_held_back(result, rushed)
+  claim if result == from { identical(self, old self) }
 
   @conveyor.move_up(from, rushed)
 }
 
 // Moves a batch's waiting racks up, frontmost first, and returns the number that gained a place.
 pub fn Machine.move_batch_up(edit self, batch: Name, rushed: Rushed) -> Size {
-  proved require rushed.has(batch)
+  proved require rushed.has(batch) and are_names_distinct(@conveyor.loads())
 
   claim is_permutation(@conveyor.loads(), old @conveyor.loads())
   claim @conveyor.is_moved_up(batch, rushed, @conveyor.racks.size)
@@ -89,6 +90,10 @@ pub fn Machine.move_batch_up(edit self, batch: Name, rushed: Rushed) -> Size {
     if rack.load.batch != batch and rushing.holds_its_place(rack, rushed) {
       @conveyor.racks[i] == rack
     }
+  }
+
+  claim if (old @conveyor).is_moved_up(batch, rushed, @conveyor.racks.size) {
+    result == 0 and identical(self, old self)
   }
 
   claim rushing.others(batch, @conveyor.loads()) == rushing.others(batch, old @conveyor.loads())
@@ -106,6 +111,10 @@ pub fn Machine.move_batch_up(edit self, batch: Name, rushed: Rushed) -> Size {
       if rack.load.batch != batch and rushing.holds_its_place(rack, rushed) {
         @conveyor.racks[j] == rack
       }
+    }
+
+    invariant if (old @conveyor).is_moved_up(batch, rushed, @conveyor.racks.size) {
+      moved == 0 and identical(self, old self)
     }
 
     invariant @conveyor.is_moved_up(batch, rushed, i)

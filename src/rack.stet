@@ -19,6 +19,12 @@ pub data Load {
   batch: Name? = none,
 }
 
+pub spec fn are_names_distinct(loads: [Load]) -> Bool {
+  every i in 0..loads.size {
+    every j in i + 1..loads.size { loads[i].name != loads[j].name }
+  }
+}
+
 // A rack and a plate each hold as much heat as this much water.
 const rack_equivalent_ml = 800
 const plate_equivalent_ml = 120

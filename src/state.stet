@@ -4,7 +4,7 @@ import shared_state { SharedState, Visitor }
 import ./archive { Archive }
 import ./conveyor { Conveyor, Slot }
 import ./machine { Event, Machine }
-import ./rack { Load, Name }
+import ./rack { Load, Name, are_names_distinct }
 import ./record { Record }
 import ./rushing { Rushed }
 import ./tally { Tally }
@@ -45,12 +45,6 @@ pub type State {
       @rushed.has(batch) == ((old @rushed).has(batch) and @knows_batch(batch))
     }
   }
-
-spec fn are_names_distinct(loads: [Load]) -> Bool {
-  every i in 0..loads.size {
-    every j in i + 1..loads.size { loads[i].name != loads[j].name }
-  }
-}
 
 fn State.visit_tables(edit self, edit visitor: Visitor) {
   @archive.visit_tables(edit visitor)
@@ -210,11 +204,42 @@ pub fn State.rush(edit self, batch: Name) -> Size? {
 // Rushes a batch past the other rushed batches too, though never so far that a rack is starved.
 // Returns the number of racks that gained a place, or none if the batch is unknown.
 pub fn State.put_next(edit self, batch: Name) -> Size? {
+  claim (result is not none) == (old self).knows_batch(batch)
+  claim every other: Name {
+    @rushed.has(other) == ((old @rushed).has(other) or (other == batch and result is not none))
+  }
+
+  // No rack is lost, and the batch goes next.
+  claim identical(@archive, old @archive)
+  claim is_permutation(@machine.conveyor.loads(), old @machine.conveyor.loads())
+  claim @machine.conveyor.is_next(batch)
+
+  // So sending it again changes nothing, and nor does one that's refused.
+  claim if (old @rushed).has(batch) and (old @machine.conveyor).is_next(batch) {
+    result == 0 and identical(self, old self)
+  }
+
+  claim if result is none { identical(self, old self) }
+
+  // The other racks keep their order, and `moved` counts the batch's racks that left their place.
+  claim rushing.others(batch, @machine.conveyor.loads())
+    == rushing.others(batch, old @machine.conveyor.loads())
+  claim if result is some(moved) {
+    moved == rushing.count_moved(
+      batch,
+      old @machine.conveyor.loads(),
+      @machine.conveyor.loads(),
+      @machine.conveyor.racks.size,
+    )
+  }
+
   if not is_known(batch, @machine.conveyor, @archive) { return none }
   if not @rushed.has(batch) { @rushed.add(batch) }
 
   // Just this once, its racks move up as if no other batch were rushed.
-  @machine.move_batch_up(batch, Rushed.only(batch))
+  moved = @machine.move_batch_up(batch, Rushed.only(batch))
+  proof conveyor.stops_only_for_earlier_racks(@machine.conveyor)
+  moved
 }
 
 pub fn State.handle(edit self, event: Event) {
