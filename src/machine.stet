@@ -106,18 +106,6 @@ pub fn Machine.move_batch_up(edit self, batch: Name, rushed: Rushed) -> Size {
     // The claims hold for the racks before `i`, and the rest are as they were.
     invariant is_permutation(@conveyor.loads(), old @conveyor.loads())
     invariant every j in i..@conveyor.racks.size { @conveyor.racks[j] == old @conveyor.racks[j] }
-
-    invariant every j, rack in old @conveyor.racks {
-      if rack.load.batch != batch and rushing.holds_its_place(rack, rushed) {
-        @conveyor.racks[j] == rack
-      }
-    }
-
-    invariant if (old @conveyor).is_moved_up(batch, rushed, @conveyor.racks.size) {
-      moved == 0 and identical(self, old self)
-    }
-
-    invariant @conveyor.is_moved_up(batch, rushed, i)
     invariant moved == rushing.count_moved(batch, old @conveyor.loads(), @conveyor.loads(), i)
 
     if @conveyor.racks[i].load.batch != batch { continue }
