@@ -52,6 +52,7 @@ A request is one line, of up to 256 bytes. The reply is `OK …` or `ERR reason`
 | `BATCH batch` | Replies `OK waiting=W on_belt=B clean=C rewash=R clean_plates=P rushed=no` (or `yes`). The first four count racks, and P is the plates on the clean ones. |
 | `REWASHES batch` | Replies `OK n`, and then n lines of `rack=NAME reason=REASON`: the batch's racks that are marked rewash, in the order they came out. With over 100, it gives the latest 100. |
 | `RUSH batch` | Makes the batch rushed, and moves its waiting racks up. Replies `OK moved=N`, the number that gained a place. Repeating it changes nothing. |
+| `NEXT batch` | Makes the batch rushed, and puts its waiting racks at the front of the pile, ahead of other rushed batches too, unless that would starve a rack (see below). Replies as `RUSH` does. |
 | `EXIT BLOCKED`, `EXIT CLEAR` | Blocks the exit, which stops the belt, or clears it. |
 | `WATER OFF`, `WATER ON` | Turns the fresh water supply off or on. |
 | `RUNOUT` | Carries out the racks that are in the tunnel with the sprays off, as when they're stranded without water. |
@@ -77,6 +78,15 @@ a rack.
 until it reaches the front of the pile, a rack of any rushed batch, or a rack that has already been
 passed 50 times in all. A rack that's fed to a rushed batch joins the back, and moves up at once in
 the same way.
+
+`NEXT` keeps the batch's racks in their order, and the other racks in theirs. It also works on a
+batch that's already rushed, so the latest `NEXT` wins, and sent twice in a row, the second changes
+nothing. It acts once: a rack that's fed to the batch afterwards moves up as in any rushed batch.
+
+Even `NEXT` lets no more than 50 racks that were fed after a rack come out before it. Once 50 have
+come out or are ahead of that rack, later ones stop behind it, and `RACK` shows where. Passing a
+rack that was fed later doesn't count, so batches can take the front from each other any number of
+times.
 
 ### A rack's record
 
@@ -120,8 +130,11 @@ These hold for every sequence of commands. The numbers are those above and in NO
 - `RUSH`, and a `FEED` to a rushed batch, move that batch's waiting racks just as far as the rule
   above says, and leave the other racks in their order. They don't touch the belt or the tanks.
   `moved` counts the racks that gained a place.
-- Only `RUSH` makes a batch rushed, and it stays so for just as long as it's known. A repeated
-  `RUSH`, or a refused `RUSH` or `FEED`, changes nothing.
+- After `NEXT`, each of the batch's waiting racks is at the front of the pile, just behind another of
+  the batch, or just behind an earlier rack that already has 50 later ones before it. The other
+  racks keep their order, `moved` is right, and the belt and the tanks aren't touched.
+- Only `RUSH` and `NEXT` make a batch rushed, and it stays so for just as long as it's known. A
+  repeated `RUSH`, a second `NEXT` in a row, or a refused `RUSH`, `NEXT` or `FEED`, changes nothing.
 - A batch is known just when one of its racks is. Its counts, plates and latest 100 rewashes are
   those of the racks and records that `RACK` finds, and the text for `BATCH` and `REWASHES` gives
   them.
@@ -156,13 +169,13 @@ Besides what's named above: the rates of heating and cleaning, the simulated clo
 - src/inspector.tests watches random and extreme banquets every second. It checks each record against
   its own stopwatch, and that the pile is cleared at exactly the estimated second.
 - src/state.tests follows random batches with a slow model, on a machine that keeps few records. It
-  checks the order, the counts, and that a batch's last rack comes out at exactly the estimated
-  second.
+  checks the order after each `FEED`, `RUSH` and `NEXT`, the counts, and that a batch's last rack
+  comes out at exactly the estimated second.
 - src/main.tests sends the server random commands, and compares every reply with that of a second
   machine that gets the same commands at the same seconds.
 - test/run.stet washes 1,000 racks on the built server while 100 clients poll it, and then rushes a
-  batch through 950 more. It also checks that a reply doesn't wait for the estimates that were sent
-  after it.
+  batch through 950 more, and sends each batch next. It also checks that a reply doesn't wait for
+  the estimates that were sent after it.
 - test/busy.stet fills the built server with connections, and checks that the next gets `ERR busy`.
 
 The `ERR busy` for an `ESTIMATE` that a shutdown interrupts is neither proved nor tested. That
