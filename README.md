@@ -103,38 +103,48 @@ The verdict is `clean`, or `rewash` with the first of these reasons that applies
 
 These hold for every sequence of commands. The numbers are those above and in NOTES.md.
 
+The proofs are about the machine and the wording of its replies, and stop short of the connection.
+That each line is read as the right command, that this command is the one carried out, and that its
+reply is the one sent back, is only tested.
+
 **Clean racks**
 - A rack is marked clean if, and only if, its record shows the full wash time and rinse temperature,
-  and little enough soil. Any other gets the first reason that applies.
-- A rack starts as dirty and as warm as its `FEED` said, with no wash or rinse time. In each second
-  with the sprays on, it gains a second only if it's in that zone and that tank's water counts.
-  Nothing else changes its times or `rinse_c`.
-- The sprays only run when the wash and the final rinse are good enough to count, and every rack that
-  comes out has had the full treatment, unless it was run out. Only a `RUNOUT` starts that.
+  and no more than 100 mg of soil a plate. Any other gets the first reason that applies.
+- A rack starts as dirty and as warm as its `FEED` said, with no wash or rinse time.
+- `wash_s` counts just the seconds that the rack was sprayed in the wash, with water that was hot and
+  soapy enough. `rinse_s` counts those in the final rinse, and `rinse_c` is the coldest of them.
+- The sprays only run while the wash is hot and soapy enough, and the final rinse is hot enough.
+- Every rack that comes out has had the full wash and rinse, unless a `RUNOUT` carried it out.
 
 **The belt**
 - While the exit is blocked, no rack on the belt moves, and none goes in or comes out. Only clearing
   it unblocks it.
-- The machine never loses or repeats a rack, only moving up changes their order, and one that leaves
-  has a record. Each rack on the belt moves at the speed that `STATUS` gave, and leaves when it
-  reaches the end.
-- The belt stops, slows and runs at top speed just when NOTES.md says, and `limited_by` names a cause
-  that's true. It says `dump` only while a tank is draining, or is dirty enough to be dumped.
+- No rack is lost or comes out twice, and each that comes out has a record. Only `RUSH`, `NEXT` and a
+  `FEED` to a rushed batch change their order.
+- Each rack on the belt moves at the speed that `STATUS` gave, and leaves when it reaches the end.
+- The belt stops for a blocked exit, when there are no racks, and when the tunnel is empty and a dump
+  is due. Otherwise it stops, slows and runs at top speed just when NOTES.md says, except that a
+  run-out goes at top speed whatever the state of the tanks.
+- `limited_by` names a cause that's true. It says `dump` only while a tank is draining, or is dirty
+  enough to be dumped.
 - The next rack goes in whenever the sprays are on and there's room, unless a dump is due. With an
   empty tunnel, one goes in just when `STATUS` said that the belt would move.
-- The belt's exact speed between 8 and 25 is only tested. So is that a stopped belt does start again.
+- The belt's exact speed between 8 and 25 is only tested. So is that a stopped belt starts again, and
+  therefore that every rack comes out in the end.
 
 **Batches**
 - At most 50 racks that were fed after a rack come out before it. Each was in a rushed batch when it
   passed, and never in the rack's own.
-- `RUSH`, and a `FEED` to a rushed batch, move that batch's waiting racks just as far as the rule
-  above says, and leave the other racks in their order. They don't touch the belt or the tanks.
-  `moved` counts the racks that gained a place.
-- After `NEXT`, each of the batch's waiting racks is at the front of the pile, just behind another of
-  the batch, or just behind an earlier rack that already has 50 later ones before it. The other
-  racks keep their order, `moved` is right, and the belt and the tanks aren't touched.
-- Only `RUSH` and `NEXT` make a batch rushed, and it stays so for just as long as it's known. A
-  repeated `RUSH`, a second `NEXT` in a row, or a refused `RUSH`, `NEXT` or `FEED`, changes nothing.
+- `RUSH` moves the batch's waiting racks, and a `FEED` to a rushed batch moves the new rack, just as
+  far as the section on batches says.
+- `NEXT` puts the batch's waiting racks at the front of the pile, as far as that limit of 50 allows.
+  They stop behind an earlier rack that 50 later ones have already gone before, so some or all of
+  them may not move.
+- All three keep the batch's racks in their order and the other racks in theirs, and don't touch the
+  belt or the tanks. `moved` counts the racks that gained a place.
+- Only `RUSH` and `NEXT` make a batch rushed, and it stays so for just as long as it's known.
+- A repeated `RUSH`, or a second `NEXT` in a row, changes nothing. Nor does a `RUSH`, `NEXT` or `FEED`
+  that's refused.
 - A batch is known just when one of its racks is. Its counts, plates and latest 100 rewashes are
   those of the racks and records that `RACK` finds, and the text for `BATCH` and `REWASHES` gives
   them.
@@ -145,22 +155,21 @@ These hold for every sequence of commands. The numbers are those above and in NO
   or from the prewash to the drain, and never toward the exit.
 - Each tank is dumped just when NOTES.md says, and never with a rack in the tunnel. No rack goes in
   while a tank is over its limit.
-- The water, heat, soil and detergent in the tanks and on the racks always equal what was metered
-  in, less what was metered out. No water is used while it's off.
+- The water, heat, soil and detergent in the tanks and on the racks always equal what was counted
+  coming in, less what was counted going out. No water is used while it's off.
 - The dose is worked out as NOTES.md says. That the wash gets it each second is only tested.
 
 **Callers**
-- A `FEED` is taken unless its name is in use or the pile is full. A name finds that rack and no
-  other: in the pile, on the belt, or with the record that it came out with. Records are forgotten
-  oldest first, and only to stay within the limit. That the limit is 100,000 is only tested.
+- A `FEED` is taken unless its name is in use or the pile is full.
+- A name finds that rack and no other: in the pile, on the belt, or with the record that it came out
+  with.
+- Records are forgotten oldest first, and only to stay within the limit. That the limit is 100,000
+  is only tested.
 - The text for `RACK`, `TANKS` and `STATUS` gives the machine's own value in each field, and `RACK`
   says `verdict=clean` only for a clean rack. Working out `plates_c`, and that `fed_at` and
   `entered_at` are the right seconds, is only tested.
 - An estimate counts the racks of the machine or the batch rightly, and lists an assumption just
   when the exit is blocked or the water is off. Its time is only tested.
-
-The proofs stop short of the connection. That a line is parsed into the right command, and that the
-right text is sent back for it, is only tested.
 
 ## What's only tested
 
