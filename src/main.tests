@@ -182,6 +182,24 @@ test "a refused rack starts no batch, and an unknown batch leaves the connection
   })
 }
 
+test "a FEED that differs in any one value is a conflict, even when the pile is full"
+    with scenarios {
+  with_server(() => {
+    _ = ask("EXIT BLOCKED\nFEED a 18 40 10 x")
+    for values in ["17 40 10 x", "18 41 10 x", "18 40 11 x", "18 40 10 y", "18 40 10"] {
+      expect ask("FEED a {values}") == "ERR name_conflict"
+    }
+
+    expect ask("FEED a 018 40 10 x") == "ERR name_taken"
+    expect ask("BATCH y") == "ERR unknown_batch"
+
+    expect ask(List.filled_by(999, i => "FEED r{i} 18 40 10").join("\n")).count("OK ahead=") == 999
+    expect ask("FEED a 17 40 10 x") == "ERR name_conflict"
+    expect ask("FEED a 18 40 10 x") == "ERR name_taken"
+    expect ask("FEED b 18 40 10 x") == "ERR pile_full"
+  })
+}
+
 // With only a few names, steps often reuse one.
 type Label = a | b | c | d | e | f
 type RealSeconds = Int where 1 <= it <= 4

@@ -257,6 +257,15 @@ test "racks that NEXT moved count toward the 50 that stop a RUSH" {
   expect ask("RACK a") == "OK state=waiting ahead=50"
 }
 
+test "a dirty rack that reuses a clean one's name isn't taken for a retry" {
+  _ = ask("FEED table-1 18 40 10 mains")
+  run_until(200)
+  expect ask("FEED table-1 20 300 5 mains") == "ERR name_conflict"
+  expect ask("FEED table-1 18 40 10 mains") == "ERR name_taken"
+  expect ask("RACK table-1").contains(" verdict=clean fed_at=0 entered_at=0 left_at=94 ")
+  expect ask("BATCH mains") == "OK waiting=0 on_belt=0 clean=1 rewash=0 clean_plates=18 rushed=no"
+}
+
 // Washes light racks with no batch, until the last has come out.
 fn wash_others(first: Int, count: Int) {
   shared_state.change(Shared, (state, _) => {
