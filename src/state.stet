@@ -81,6 +81,12 @@ spec fn State.knows(self, name: Name) -> Bool {
   @archive.find(name) is not none or @machine.conveyor.loads().any(load => load.name == name)
 }
 
+// Whether a rack with just this name, these values and this batch is in the machine or has a
+// record.
+spec fn State.holds(self, load: Load) -> Bool {
+  @machine.conveyor.loads().has(load) or @archive.kept.any(record => record.rack.load == load)
+}
+
 // A batch is known for just as long as one of its racks is.
 fn is_known(batch: Name, conveyor: Conveyor, archive: Archive) -> Bool {
   claim result == has_a_rack(batch, conveyor.loads(), archive.kept)
@@ -148,6 +154,9 @@ pub fn State.feed(edit self, load: Load) -> Size fails Refusal {
       and result == old @machine.conveyor.racks.size
       and @machine.conveyor.loads() == old @machine.conveyor.loads() + [load]
   }
+
+  // `name_taken` tells the kitchen that its plates are in hand, so it's only for this very rack.
+  claim (fails Refusal.name_taken) == (old self).holds(load)
 
   claim if fails { identical(self, old self) }
   claim identical(@archive, old @archive)
