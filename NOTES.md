@@ -20,6 +20,7 @@
 8. Only a `RUNOUT` cuts a rack's treatment short.
 9. A batch's counts and rewashes always agree with what `RACK` says of its racks.
 10. `NEXT` changes nothing on the belt or in the tanks.
+11. `ERR name_taken` means that a rack with just that name, those values and that batch has been fed.
 
 ## Other rules that a user would notice
 - The machine starts full, hot and dosed. The water and detergent for that count as used.

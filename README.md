@@ -59,12 +59,18 @@ A request is one line, of up to 256 bytes. The reply is `OK …` or `ERR reason`
 
 | Error | Why |
 |-|-|
-| `name_taken` | That rack has been fed already. So it's safe to repeat a `FEED` whose reply was lost. |
+| `name_taken` | A rack with just that name, those values and that batch has been fed already. So it's safe to repeat a `FEED` whose reply was lost. |
+| `name_conflict` | `RACK` knows a different rack by that name: its plates, grams, temperature or batch aren't these. This rack wasn't taken, so feed it under a new name. |
 | `pile_full` | 1,000 racks have yet to come out. |
 | `unknown_rack` | It was never fed, or its record is older than the latest 100,000. |
 | `unknown_batch` | `RACK` knows none of the batch's racks. |
 | `busy` | The server has no room for another connection, and closes it, or it stopped during an `ESTIMATE`. Try again. |
 | `bad_command` | The line isn't a request, or a value is out of range. The connection is closed. |
+
+`name_taken` and `name_conflict` come before `pile_full`, change nothing, and leave the connection
+open. Numbers are compared by value, so `018` is `18`, and having no batch differs from having one.
+**A new rack with the same name, values and batch as a known one can't be told from a retry.** It
+gets `name_taken` and isn't washed, and `RACK` gives the earlier rack's record.
 
 A connection that's silent for a real minute is closed.
 
@@ -160,7 +166,9 @@ reply is the one sent back, is only tested.
 - The dose is worked out as NOTES.md says. That the wash gets it each second is only tested.
 
 **Callers**
-- A `FEED` is taken unless its name is in use or the pile is full.
+- A `FEED` is taken unless its name is in use or the pile is full. It's refused as `name_taken` just
+  when a rack with that name, those values and that batch is in the machine or has a record. Any
+  other whose name is in use is refused as `name_conflict`.
 - A name finds that rack and no other: in the pile, on the belt, or with the record that it came out
   with.
 - Records are forgotten oldest first, and only to stay within the limit. That the limit is 100,000

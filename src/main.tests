@@ -87,7 +87,7 @@ test "a rack waits its turn, rides the belt and comes out with a record" with sc
     expect number(first, "rinse_s") == 10
     expect number(first, "left_at") - number(first, "entered_at") == 94
     expect number(second, "entered_at") - number(first, "entered_at") == 20
-    expect ask("FEED a 1 1 1") == "ERR name_taken"
+    expect ask("FEED a 1 1 1\nFEED a 6 20 30") == "ERR name_conflict\nERR name_taken"
   })
 }
 
@@ -172,7 +172,7 @@ test "a batch's last rack comes out when its estimate said it would" with scenar
 test "a refused rack starts no batch, and an unknown batch leaves the connection open"
     with scenarios {
   with_server(() => {
-    expect ask("FEED a 18 40 10\nFEED a 18 40 10 x") == "OK ahead=0\nERR name_taken"
+    expect ask("FEED a 18 40 10\nFEED a 18 40 10 x") == "OK ahead=0\nERR name_conflict"
     for request in ["BATCH", "REWASHES", "ESTIMATE", "RUSH", "NEXT"] {
       expect ask("{request} x\n{request} a") == "ERR unknown_batch\nERR unknown_batch"
     }
@@ -223,7 +223,12 @@ table line_for(event: Event) -> Str {
 }
 
 // A second machine, which is given the server's commands at the same simulated seconds.
-type Twin { machine: Machine = Machine(), records: List<Record> = [], rushed: Rushed = Rushed() }
+type Twin {
+  machine: Machine = Machine(),
+  records: List<Record> = [],
+  rushed: Rushed = Rushed(),
+  feed_lines: Map<Name, Text> = Map(),  // the line that fed each rack
+}
 
 fn Twin.run_until(edit self, now: Int) {
   while @machine.now < now {
@@ -279,14 +284,16 @@ fn Twin.take_step(edit self, step: Step) {
     :feed(label, plates, soil_grams, celsius, chosen) => {
       name: Name = label.name
       batch = chosen.map(it => Name(it.name))
-      reply = @ask("FEED {name} {plates} {soil_grams} {celsius} {chosen?.name else ""}".trim())
-      if @rack_reply(name) == "ERR unknown_rack" {
+      line = "FEED {name} {plates} {soil_grams} {celsius} {chosen?.name else ""}"
+      reply = @ask(line.trim())
+      if @feed_lines.get(name) is some(first) {
+        expect reply == if line == first { "ERR name_taken" } else { "ERR name_conflict" }
+      } else {
         var ahead = @machine.conveyor.racks.size
         @machine.feed(Load { name, plates, soil_grams, celsius, batch })
         if @rushed.has(batch) { ahead = @machine.move_up(ahead, @rushed) }
         expect reply == "OK ahead={ahead}"
-      } else {
-        expect reply == "ERR name_taken"
+        @feed_lines[name] = line
       }
     }
     :rush(batch) => {
@@ -329,6 +336,12 @@ fn Twin.compare(edit self) {
     batch_reply = @ask("BATCH {batch}\nREWASHES {batch}\nESTIMATE {batch}")
     expect batch_reply == @batch_replies(batch)
   }
+
+  // A random FEED seldom has just the same values, so each rack's is retried, wherever it now is.
+  if not @feed_lines.is_empty() {
+    retries = @ask(@feed_lines.values().join("\n"))
+    expect retries == List.filled(@feed_lines.size, "ERR name_taken").join("\n")
+  }
 }
 
 test "every reply is that of a twin machine that gets the same commands" (steps: Steps)
@@ -354,6 +367,19 @@ test "a rack that several clients feed at once is only taken once" with scenario
   with_server(() => {
     replies = simulate(only: [], () => tasks.map_index(3, i => ask("FEED a 18 60 15", "c{i}")))
     expect replies.sorted() == ["ERR name_taken", "ERR name_taken", "OK ahead=0"]
+  })
+}
+
+test "of two racks that are fed under one name at once, only the winner's retry is name_taken"
+    with scenarios {
+  with_server(() => {
+    lines = ["FEED a 18 60 15", "FEED a 20 300 5"]
+    replies = simulate(only: [], () => tasks.map_index(4, i => ask(lines[i % 2], "c{i}")))
+    winner = replies.find("OK ahead=0") else panic("no rack was taken")
+    for i, reply in replies {
+      if i == winner { continue }
+      expect reply == if i % 2 == winner % 2 { "ERR name_taken" } else { "ERR name_conflict" }
+    }
   })
 }
 

@@ -53,7 +53,7 @@ fn State.visit_tables(edit self, edit visitor: Visitor) {
 
 pub fn new() -> SharedState<State> { shared_state.new(State {}, State.visit_tables) }
 
-pub type Refusal = name_taken | pile_full
+pub type Refusal = name_taken | name_conflict | pile_full
 
 pub type Whereabouts = waiting(racks_ahead: Size) | on_belt(Slot) | finished(Record)
 
@@ -75,6 +75,12 @@ pub fn State.locate(self, name: Name) -> Whereabouts? {
   conveyor = @machine.conveyor
   index = try conveyor.find(name)
   if conveyor.slots.get(index) is some(slot) { :on_belt(slot) } else { :waiting(index) }
+}
+
+// What the kitchen said about the rack that has this name.
+fn State.find_load(self, name: Name) -> read Load? {
+  if @archive.find(name) is some(record) { return record.rack.load }
+  @machine.conveyor.racks[try @machine.conveyor.find(name)].load
 }
 
 spec fn State.knows(self, name: Name) -> Bool {
@@ -134,8 +140,10 @@ pub fn State.machine_for(self, batch: Name?) -> Machine? {
 
 // Returns the number of racks that will come out before this one.
 pub fn State.feed(edit self, load: Load) -> Size fails Refusal {
-  claim if (old self).knows(load.name) {
+  claim if (old self).holds(load) {
     fails Refusal.name_taken
+  } else if (old self).knows(load.name) {
+    fails Refusal.name_conflict
   } else if old @machine.conveyor.racks.size >= 1000 {
     fails Refusal.pile_full
   } else if @rushed.has(load.batch) {
@@ -161,7 +169,10 @@ pub fn State.feed(edit self, load: Load) -> Size fails Refusal {
   claim if fails { identical(self, old self) }
   claim identical(@archive, old @archive)
 
-  if @locate(load.name) is not none { fail Refusal.name_taken }
+  if @find_load(load.name) is some(known) {
+    fail if known == load { Refusal.name_taken } else { Refusal.name_conflict }
+  }
+
   racks_ahead = @machine.conveyor.racks.size
   if racks_ahead >= max_unfinished_racks { fail Refusal.pile_full }
   @machine.feed(load)

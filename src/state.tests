@@ -26,8 +26,11 @@ test "the oldest record is forgotten first, which frees its name" {
   state.run(600)
 
   expect state.locate("r0") is none
-  expect state.feed(load("r0")) == 0
-  expect state.feed(load(each("r1", "r2"))) fails :name_taken
+  expect state.feed(load("r0", each(none, Name("x")))) == 0
+
+  known: Name = each("r1", "r2")
+  expect state.feed(load(known)) fails :name_taken
+  expect state.feed(load(known, "x")) fails :name_conflict
 }
 
 test "the latest 100,000 records are kept" {
