@@ -266,6 +266,48 @@ test "a dirty rack that reuses a clean one's name isn't taken for a retry" {
   expect ask("BATCH mains") == "OK waiting=0 on_belt=0 clean=1 rewash=0 clean_plates=18 rushed=no"
 }
 
+test "STATUS shows a run-out from when it's asked for until its last rack comes out" {
+  for i in 1..=5 { _ = ask("FEED r{i} 18 40 10") }
+  run_until(78)
+  _ = ask("EXIT BLOCKED")
+  blocked = "OK now=78 pile=1 on_belt=4 belt_mm_s=0 limited_by=exit_blocked sprays=off supply=on"
+    + " water_used_ml=160600 detergent_used_mg=104854"
+  expect ask("STATUS") == blocked
+
+  _ = ask("RUNOUT")
+  expect ask("STATUS") == "{blocked} runout=waiting"
+
+  run_until(100)
+  _ = ask("EXIT CLEAR")
+  for second in 100..=180 {
+    run_until(second)
+    expect ask("STATUS").ends_with(" runout=running")
+  }
+
+  run_until(181)
+  expect left_at("r4") == 181 and not ask("STATUS").contains("runout")
+
+  run_until(275)
+  for i in 1..=4 { expect ask("RACK r{i}").contains(" verdict=rewash ") }
+  expect ask("RACK r5").contains(" verdict=clean ") and left_at("r5") == 275
+}
+
+test "STATUS shows no run-out for an empty tunnel, and one that's under way can be made to wait" {
+  for line in ["EXIT BLOCKED", "FEED a 18 40 10", "RUNOUT"] { _ = ask(line) }
+  expect not ask("STATUS").contains("runout")
+
+  _ = ask("EXIT CLEAR")
+  run_until(10)
+  expect ask("RACK a").starts_with("OK state=on_belt ")
+  expect ask("FEED a 18 40 10 x") == "ERR name_conflict"
+
+  _ = ask("RUNOUT")
+  expect ask("STATUS").ends_with(" runout=running")
+
+  _ = ask("EXIT BLOCKED")
+  expect ask("STATUS").ends_with(" runout=waiting")
+}
+
 // Washes light racks with no batch, until the last has come out.
 fn wash_others(first: Int, count: Int) {
   shared_state.change(Shared, (state, _) => {
