@@ -4,6 +4,7 @@ import ./estimate
 import ./machine { Event, Machine }
 import ./rack { Celsius, Load, Plates, SoilGrams }
 import ./record { Record }
+import ./replies
 import ./rushing { Rushed }
 import ./tank { Tank }
 
@@ -62,6 +63,18 @@ fn Inspector.take_step(edit self, step: Step) {
     }
     :wait(seconds) => for _ in 0..seconds { @watch_one_second() }
   }
+
+  @check_status()
+}
+
+// STATUS warns of a run-out just while a rack that was in the tunnel for one has yet to come out.
+fn Inspector.check_status(self) {
+  status = replies.status(@machine)
+  if @racks.any(notes => notes.was_run_out) {
+    expect status.ends_with(if @is_exit_blocked { " runout=waiting" } else { " runout=running" })
+  } else {
+    expect not status.contains("runout")
+  }
 }
 
 fn is_at_least(tank: Tank, celsius: Int) -> Bool {
@@ -99,6 +112,7 @@ fn Inspector.watch_one_second(edit self) {
   }
 
   if record is some(finished) { check_record(finished, @racks.remove(0), @now) }
+  @check_status()
 }
 
 fn check_record(record: Record, notes: Notes, now: Int) {

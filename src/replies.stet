@@ -149,6 +149,8 @@ spec fn status_text(machine: Machine, pace: Pace) -> [u8] {
     + " supply={if machine.has_supply { "on" } else { "off" }}"
     + " water_used_ml={machine.meters.came_in.ml}"
     + " detergent_used_mg={machine.meters.came_in.detergent}"
+    + (if machine.is_running_out and machine.is_exit_blocked { " runout=waiting" } else { "" })
+    + (if machine.is_running_out and not machine.is_exit_blocked { " runout=running" } else { "" })
 }
 
 spec fn place_text(place: Whereabouts) -> [u8] {
