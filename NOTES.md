@@ -21,6 +21,7 @@
 9. A batch's counts and rewashes always agree with what `RACK` says of its racks.
 10. `NEXT` changes nothing on the belt or in the tanks.
 11. `ERR name_taken` means that a rack with just that name, those values and that batch has been fed.
+12. `STATUS` shows `runout` just when a run-out is waiting or under way.
 
 ## Other rules that a user would notice
 - The machine starts full, hot and dosed. The water and detergent for that count as used.

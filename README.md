@@ -46,7 +46,7 @@ A request is one line, of up to 256 bytes. The reply is `OK …` or `ERR reason`
 | `FEED name plates grams celsius [batch]` | Adds a rack to the pile: 1 to 20 plates, with 0 to 500 g of soil in all, at 0 to 60 °C. The name is 1 to 64 ASCII letters, digits, `-` or `_`, and so is the batch's, which may be left out. `ahead`, here and in `RACK`, counts the racks due out before it as the order now stands. |
 | `RACK name` | Says whether the rack is `waiting`, `on_belt` or `finished`, and gives its place or its record. |
 | `TANKS` | Replies `OK 4`, and then a line for each tank. An empty tank's readings are `none`. |
-| `STATUS` | Gives the belt's speed, and what limits it: `none`, `heat`, `soil`, `detergent`, `low_water`, `dump`, `exit_blocked` or `no_racks`. |
+| `STATUS` | Gives the belt's speed, and what limits it: `none`, `heat`, `soil`, `detergent`, `low_water`, `dump`, `exit_blocked` or `no_racks`. From a `RUNOUT` that finds racks in the tunnel until the last of them comes out, it ends with `runout=waiting` while the exit is blocked, and `runout=running` while it's clear. At other times that field is left out. |
 | `ESTIMATE` | Says when the last rack will come out if no more are fed. If the exit is blocked or the water is off, it supposes that's put right at once, and `assuming` lists `exit_clear`, `water_on` or both. |
 | `ESTIMATE batch` | The same for the last of a batch's racks, allowing for all the others in the machine. `racks` counts the batch's that have yet to come out. With none, `clear_at` is now. |
 | `BATCH batch` | Replies `OK waiting=W on_belt=B clean=C rewash=R clean_plates=P rushed=no` (or `yes`). The first four count racks, and P is the plates on the clean ones. |
@@ -133,6 +133,8 @@ reply is the one sent back, is only tested.
   run-out goes at top speed whatever the state of the tanks.
 - `limited_by` names a cause that's true. It says `dump` only while a tank is draining, or is dirty
   enough to be dumped.
+- `STATUS` shows `runout` just from a `RUNOUT` that finds racks in the tunnel until the last of them
+  comes out, and says `waiting` just while the exit is blocked.
 - The next rack goes in whenever the sprays are on and there's room, unless a dump is due. With an
   empty tunnel, one goes in just when `STATUS` said that the belt would move.
 - The belt's exact speed between 8 and 25 is only tested. So is that a stopped belt starts again, and
@@ -184,7 +186,8 @@ reply is the one sent back, is only tested.
 Besides what's named above: the rates of heating and cleaning, the simulated clock and the options.
 
 - src/inspector.tests watches random and extreme banquets every second. It checks each record against
-  its own stopwatch, and that the pile is cleared at exactly the estimated second.
+  its own stopwatch, `runout` against its own notes, and that the pile is cleared at exactly the
+  estimated second.
 - src/state.tests follows random batches with a slow model, on a machine that keeps few records. It
   checks the order after each `FEED`, `RUSH` and `NEXT`, the counts, and that a batch's last rack
   comes out at exactly the estimated second.

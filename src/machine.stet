@@ -42,6 +42,8 @@ pub type Machine {
     (old @conveyor.racks).is_prefix_of(@conveyor.racks)
   }
   claim every method except [handle] { @is_left_alone_since(old self) }
+  // Only time ends a run-out.
+  claim every method except [tick] { @is_running_out or not old @is_running_out }
 
 // Only the kitchen blocks or clears the exit, turns the water off or on, and starts a run-out.
 pub spec fn Machine.is_left_alone_since(self, before: Machine) -> Bool {

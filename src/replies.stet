@@ -20,6 +20,12 @@ pub fn status(machine: Machine) -> Text {
     + " belt_mm_s={pace.speed} limited_by={pace.limit?.name else "none"}"
     + " sprays={on_off(machine.is_spraying(pace.speed))} supply={on_off(machine.has_supply)}"
     + " water_used_ml={used.ml} detergent_used_mg={used.detergent}"
+    + run_out_field(machine)
+}
+
+fn run_out_field(machine: Machine) -> Str {
+  if not machine.is_running_out { return "" }
+  if machine.is_exit_blocked { " runout=waiting" } else { " runout=running" }
 }
 
 pub fn forecast(estimate: Estimate) -> Text {
