@@ -257,6 +257,51 @@ test "racks that NEXT moved count toward the 50 that stop a RUSH" {
   expect ask("RACK a") == "OK state=waiting ahead=50"
 }
 
+// Blocks the exit, and feeds `a` with no batch and then this many mains.
+fn feed_mains_behind_one_rack(count: Int) {
+  _ = ask("EXIT BLOCKED")
+  feed_each(["a"])
+  feed_batch("mains", count)
+}
+
+test "NEXT says that it was held back, until the rack that held it has gone in" {
+  feed_mains_behind_one_rack(50)
+  feed_batch("top", 2, "18 20 10")
+  expect ask("RUSH mains") == "OK moved=50"
+  expect ask("NEXT top") == "OK moved=0 held=2"
+  expect ask("NEXT top") == "OK moved=0 held=2"
+  expect ask("RACK t1") == "OK state=waiting ahead=51"
+  expect ask("RUSH top") == "OK moved=0"
+
+  _ = ask("EXIT CLEAR")
+  while ask("RACK a").starts_with("OK state=waiting ") {
+    expect ask("NEXT top") == "OK moved=0 held=2"
+    shared_state.change(Shared, (state, _) => state.run(1))
+  }
+
+  expect ask("NEXT top") == "OK moved=0"
+}
+
+test "NEXT counts just the racks that didn't reach the front as held" {
+  (mains, held, t2_ahead) = each((49, " held=1", 51), (48, "", 1))
+  feed_mains_behind_one_rack(mains)
+  feed_batch("top", 2, "18 20 10")
+  expect ask("RUSH mains") == "OK moved={mains}"
+  expect ask("NEXT top") == "OK moved={50 - mains}{held}"
+  expect ask("NEXT top") == "OK moved=0{held}"
+  expect ask("RACK t1") == "OK state=waiting ahead=0"
+  expect ask("RACK t2") == "OK state=waiting ahead={t2_ahead}"
+}
+
+test "a rack that NEXT moves part of the way counts as both moved and held" {
+  feed_mains_behind_one_rack(50)
+  feed_each(["b"])
+  feed_batch("top", 1)
+  _ = ask("RUSH mains")
+  expect ask("NEXT top") == "OK moved=1 held=1"
+  expect ask("RACK t1") == "OK state=waiting ahead=51"
+}
+
 test "a dirty rack that reuses a clean one's name isn't taken for a retry" {
   _ = ask("FEED table-1 18 40 10 mains")
   run_until(200)
