@@ -302,6 +302,50 @@ test "a rack that NEXT moves part of the way counts as both moved and held" {
   expect ask("RACK t1") == "OK state=waiting ahead=51"
 }
 
+type Label = x | y | z
+type RackCount = Int where 1 <= it <= 60
+type Seconds = Int where 1 <= it <= 300
+type Step = feed(RackCount, Label?) | rush(Label) | next(Label) | wait(Seconds)
+type Steps = List<Step> where it.size <= 16
+
+// The batches of the racks that RACK says are waiting, frontmost first. Rack i is in `batches[i]`.
+fn waiting_batches(batches: [Label?]) -> List<Label?> {
+  var pile = List<(Int, Label?)>()
+  for i, batch in batches {
+    ahead = ask("RACK r{i}").strip_prefix("OK state=waiting ahead=")?.to_int() else continue
+    pile.push((ahead, batch))
+  }
+
+  pile.sorted_by(((ahead, _)) => ahead).map(((_, batch)) => batch)
+}
+
+test "NEXT owns up to each of its racks that RACK shows behind another batch's" (steps: Steps) {
+  set_time_limit(120s)
+  var batches = List<Label?>(), now = 0
+  for step in steps + Label.all.map(label => Step.next(label)) {
+    match step {
+      :feed(count, batch) => for _ in 0..count {
+        expect ask("FEED r{batches.size} 6 10 30 {batch?.name else ""}").starts_with("OK ")
+        batches.push(batch)
+      }
+      :rush(batch) => expect not ask("RUSH {batch.name}").contains("held")
+      :next(batch) => {
+        reply = ask("NEXT {batch.name}")
+        var held = 0, is_behind_another = false
+        for waiting in waiting_batches(batches) {
+          if waiting != batch { is_behind_another = true } else if is_behind_another { held += 1 }
+        }
+
+        expect if held == 0 { not reply.contains("held") } else { reply.ends_with(" held={held}") }
+      }
+      :wait(seconds) => {
+        now += seconds
+        run_until(now)
+      }
+    }
+  }
+}
+
 test "a dirty rack that reuses a clean one's name isn't taken for a retry" {
   _ = ask("FEED table-1 18 40 10 mains")
   run_until(200)
