@@ -1,11 +1,7 @@
 # Notes
 
 ## Open questions
-- May `NEXT` break the limit of 50 in rule 3? Its ticket puts a batch at the front of the pile, but
-  doesn't name that rule, so the rule is kept. Feed `a`, and then x1 to x51 in batch `x`. `NEXT x`
-  gives `OK moved=50`, and x51 stays behind `a`. Likewise, once 50 later racks have gone before `a`,
-  no `NEXT` gets another past it, however urgent, and the reply doesn't say that it was held back.
-  Lifting the limit would let a rack wait for ever.
+None.
 
 ## What must always hold
 1. A rack is marked clean only if it got the full wash time and rinse temperature.
@@ -22,6 +18,8 @@
 10. `NEXT` changes nothing on the belt or in the tanks.
 11. `ERR name_taken` means that a rack with just that name, those values and that batch has been fed.
 12. `STATUS` shows `runout` just when a run-out is waiting or under way.
+13. When `NEXT` replies `OK` without `held`, no waiting rack from outside the batch is ahead of one
+    of its racks.
 
 ## Other rules that a user would notice
 - The machine starts full, hot and dosed. The water and detergent for that count as used.

@@ -52,7 +52,7 @@ A request is one line, of up to 256 bytes. The reply is `OK …` or `ERR reason`
 | `BATCH batch` | Replies `OK waiting=W on_belt=B clean=C rewash=R clean_plates=P rushed=no` (or `yes`). The first four count racks, and P is the plates on the clean ones. |
 | `REWASHES batch` | Replies `OK n`, and then n lines of `rack=NAME reason=REASON`: the batch's racks that are marked rewash, in the order they came out. With over 100, it gives the latest 100. |
 | `RUSH batch` | Makes the batch rushed, and moves its waiting racks up. Replies `OK moved=N`, the number that gained a place. Repeating it changes nothing. |
-| `NEXT batch` | Makes the batch rushed, and puts its waiting racks at the front of the pile, ahead of other rushed batches too, unless that would starve a rack (see below). Replies as `RUSH` does. |
+| `NEXT batch` | Makes the batch rushed, and puts its waiting racks at the front of the pile, ahead of other rushed batches too, unless that would starve a rack (see below). Replies `OK moved=N held=H`, with N as for `RUSH`. H counts the batch's waiting racks that still have a waiting rack from outside the batch ahead of them, and is left out when it's 0. A rack may count in both. |
 | `EXIT BLOCKED`, `EXIT CLEAR` | Blocks the exit, which stops the belt, or clears it. |
 | `WATER OFF`, `WATER ON` | Turns the fresh water supply off or on. |
 | `RUNOUT` | Carries out the racks that are in the tunnel with the sprays off, as when they're stranded without water. |
@@ -90,9 +90,9 @@ batch that's already rushed, so the latest `NEXT` wins, and sent twice in a row,
 nothing. It acts once: a rack that's fed to the batch afterwards moves up as in any rushed batch.
 
 Even `NEXT` lets no more than 50 racks that were fed after a rack come out before it. Once 50 have
-come out or are ahead of that rack, later ones stop behind it, and `RACK` shows where. Passing a
-rack that was fed later doesn't count, so batches can take the front from each other any number of
-times.
+come out or are ahead of that rack, later ones stop behind it. The reply counts them as `held`, so
+that urgent plates can be washed by hand, and `RACK` shows where they are. Passing a rack that was
+fed later doesn't count, so batches can take the front from each other any number of times.
 
 ### A rack's record
 
@@ -148,6 +148,8 @@ reply is the one sent back, is only tested.
 - `NEXT` puts the batch's waiting racks at the front of the pile, as far as that limit of 50 allows.
   They stop behind an earlier rack that 50 later ones have already gone before, so some or all of
   them may not move.
+- `held` counts just the batch's waiting racks that are then behind a waiting rack from outside it,
+  and the text for `NEXT` leaves it out only when there are none.
 - All three keep the batch's racks in their order and the other racks in theirs, and don't touch the
   belt or the tanks. `moved` counts the racks that gained a place.
 - Only `RUSH` and `NEXT` make a batch rushed, and it stays so for just as long as it's known.
@@ -191,6 +193,7 @@ Besides what's named above: the rates of heating and cleaning, the simulated clo
 - src/state.tests follows random batches with a slow model, on a machine that keeps few records. It
   checks the order after each `FEED`, `RUSH` and `NEXT`, the counts, and that a batch's last rack
   comes out at exactly the estimated second.
+- src/talk.tests reads random piles back by `RACK` after each `NEXT`, and checks `held` against them.
 - src/main.tests sends the server random commands, and compares every reply with that of a second
   machine that gets the same commands at the same seconds.
 - test/run.stet washes 1,000 racks on the built server while 100 clients poll it, and then rushes a

@@ -132,6 +132,42 @@ pub spec fn Conveyor.is_next(self, batch: Name) -> Bool {
   }
 }
 
+// How many of the batch's waiting racks have a waiting rack from outside the batch ahead of them.
+pub fn Conveyor.count_behind_others(self, batch: Name) -> Size {
+  claim result == range_list(@slots.size, @racks.size).count(i => @is_behind_another(batch, i))
+  claim (result == 0) == @is_at_front(batch)
+
+  var count: Size = 0, has_seen_another = false
+  for i in @slots.size..@racks.size {
+    invariant has_seen_another == any j in @slots.size..i { @racks[j].load.batch != batch }
+    invariant count == range_list(@slots.size, i).count(j => @is_behind_another(batch, j))
+    invariant (count == 0) == every j in @slots.size..i { not @is_behind_another(batch, j) }
+
+    if @racks[i].load.batch != batch {
+      has_seen_another = true
+    } else if has_seen_another {
+      count += 1
+    }
+  }
+
+  count
+}
+
+pub spec fn Conveyor.is_behind_another(self, batch: Name, index: Int) -> Bool {
+  0 <= index < @racks.size
+    and @racks[index].load.batch == batch
+    and any ahead in @slots.size..index { @racks[ahead].load.batch != batch }
+}
+
+// Whether no waiting rack from outside the batch is ahead of one of its racks.
+pub spec fn Conveyor.is_at_front(self, batch: Name) -> Bool {
+  every first in @slots.size..@racks.size {
+    every second in first + 1..@racks.size {
+      @racks[first].load.batch == batch or @racks[second].load.batch != batch
+    }
+  }
+}
+
 // The limit never stops a rack from winning its place back.
 pub proof fn stops_only_for_earlier_racks(conveyor: Conveyor) {
   claim every i in 1..conveyor.racks.size {

@@ -5,7 +5,7 @@ import ./conveyor
 import ./estimate { Estimate }
 import ./machine { Machine }
 import ./record { Record, Verdict }
-import ./state { Progress, Whereabouts }
+import ./state { Progress, Promotion, Whereabouts }
 import ./tally { Rewash }
 import ./tank { Tank }
 import ./tanks { Tanks }
@@ -95,6 +95,19 @@ pub fn batch_counts(progress: Progress) -> Text {
   "OK waiting={progress.waiting} on_belt={progress.on_belt} clean={finished.clean}"
     + " rewash={finished.rewash} clean_plates={finished.clean_plates}"
     + " rushed={if progress.is_rushed { "yes" } else { "no" }}"
+}
+
+pub fn promotion_counts(promotion: Promotion) -> Text {
+  claim result
+    == if promotion.held > 0 {
+      "OK moved={promotion.moved} held={promotion.held}"
+    } else {
+      "OK moved={promotion.moved}"
+    }
+
+  var text = "OK moved={promotion.moved}"
+  if promotion.held != 0 { text.add(" held={promotion.held}") }
+  text
 }
 
 pub fn rewash_list(rewashes: [Rewash]) -> Text {

@@ -221,9 +221,12 @@ pub fn State.rush(edit self, batch: Name) -> Size? {
   @machine.move_batch_up(batch, @rushed)
 }
 
+// How many of a batch's racks gained a place, and how many still wait behind others.
+pub data Promotion { moved: Size, held: Size }
+
 // Rushes a batch past the other rushed batches too, though never so far that a rack is starved.
-// Returns the number of racks that gained a place, or none if the batch is unknown.
-pub fn State.put_next(edit self, batch: Name) -> Size? {
+// Returns none if the batch is unknown.
+pub fn State.put_next(edit self, batch: Name) -> Promotion? {
   claim (result is not none) == (old self).knows_batch(batch)
   claim every other: Name {
     @rushed.has(other) == ((old @rushed).has(other) or (other == batch and result is not none))
@@ -236,7 +239,7 @@ pub fn State.put_next(edit self, batch: Name) -> Size? {
 
   // So sending it again changes nothing, and nor does one that's refused.
   claim if (old @rushed).has(batch) and (old @machine.conveyor).is_next(batch) {
-    result == 0 and identical(self, old self)
+    result?.moved == 0 and identical(self, old self)
   }
 
   claim if result is none { identical(self, old self) }
@@ -244,8 +247,8 @@ pub fn State.put_next(edit self, batch: Name) -> Size? {
   // The other racks keep their order, and `moved` counts the batch's racks that left their place.
   claim rushing.others(batch, @machine.conveyor.loads())
     == rushing.others(batch, old @machine.conveyor.loads())
-  claim if result is some(moved) {
-    moved == rushing.count_moved(
+  claim if result is some(promotion) {
+    promotion.moved == rushing.count_moved(
       batch,
       old @machine.conveyor.loads(),
       @machine.conveyor.loads(),
@@ -253,13 +256,22 @@ pub fn State.put_next(edit self, batch: Name) -> Size? {
     )
   }
 
+  // `held` counts the batch's racks that didn't reach the front.
+  claim if result is some(promotion) {
+    promotion.held == range_list(@machine.conveyor.slots.size, @machine.conveyor.racks.size)
+      .count(i => @machine.conveyor.is_behind_another(batch, i))
+  }
+
+  // A kitchen that's told of no held racks never waits for another batch's to go in first.
+  claim if result?.held == 0 { @machine.conveyor.is_at_front(batch) }
+
   if not is_known(batch, @machine.conveyor, @archive) { return none }
   if not @rushed.has(batch) { @rushed.add(batch) }
 
   // Just this once, its racks move up as if no other batch were rushed.
   moved = @machine.move_batch_up(batch, Rushed.only(batch))
   proof conveyor.stops_only_for_earlier_racks(@machine.conveyor)
-  moved
+  Promotion { moved, held: @machine.conveyor.count_behind_others(batch) }
 }
 
 pub fn State.handle(edit self, event: Event) {

@@ -211,12 +211,12 @@ fn Clerk.has_waited_enough(self, entry: Entry) -> Bool {
 
 fn Clerk.put_next(edit self, batch: Name) {
   machine = copy @state.machine
-  moved = @state.put_next(batch)
-  expect (moved is not none) == @knows(batch)
+  promotion = @state.put_next(batch)
+  expect (promotion is not none) == @knows(batch)
   expect @state.machine.conveyor.slots == machine.conveyor.slots
   expect @state.machine.conveyor.racks[..@on_belt()] == machine.conveyor.racks[..@on_belt()]
   expect @state.machine.tanks == machine.tanks
-  if moved is none { return }
+  if promotion is none { return }
 
   @rushed.add(batch)
   var gained = 0
@@ -230,7 +230,13 @@ fn Clerk.put_next(edit self, batch: Name) {
     gained += Int(@move_behind(stop, from) < from)
   }
 
-  expect moved == gained
+  pile = @unfinished[@on_belt()..]
+  var held = 0
+  for i, entry in pile {
+    held += Int(entry.load.batch == batch and pile[..i].any(other => other.load.batch != batch))
+  }
+
+  expect promotion == Promotion { moved: gained, held }
 }
 
 fn Clerk.place_of(self, number: Int) -> Int {

@@ -220,14 +220,14 @@ test "NEXT doesn't put a 51st later rack before any rack, rushed or not" {
   feed_each([first])
   _ = ask("RUSH y")
   feed_batch("x", 51)
-  expect ask("NEXT x") == "OK moved=50"
-  expect ask("NEXT x") == "OK moved=0"
+  expect ask("NEXT x") == "OK moved=50 held=1"
+  expect ask("NEXT x") == "OK moved=0 held=1"
   expect ask("RACK {first}") == "OK state=waiting ahead=50"
   expect ask("RACK x51") == "OK state=waiting ahead=51"
 
   // Another batch still gets as far as it can.
   feed_batch("top", 1)
-  expect ask("NEXT top") == "OK moved=1"
+  expect ask("NEXT top") == "OK moved=1 held=1"
   expect ask("RACK t1") == "OK state=waiting ahead=51"
 }
 
