@@ -198,7 +198,8 @@ Besides what's named above: the rates of heating and cleaning, the simulated clo
   machine that gets the same commands at the same seconds.
 - test/run.stet washes 1,000 racks on the built server while 100 clients poll it, and then rushes a
   batch through 950 more, and sends each batch next. It also checks that a reply doesn't wait for
-  the estimates that were sent after it.
+  the estimates that were sent after it, and the replies to `NEXT` and a repeated `FEED` when 949
+  racks are held.
 - test/busy.stet fills the built server with connections, and checks that the next gets `ERR busy`.
 
 The `ERR busy` for an `ESTIMATE` that a shutdown interrupts is neither proved nor tested. That

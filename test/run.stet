@@ -1,5 +1,6 @@
 // Washes the largest pile that the built server takes, while a hundred clients poll it. Then it
-// rushes a batch through another, and sends each of its two batches next.
+// rushes a batch through another, and sends each of its two batches next. On a new server, it
+// fills the pile behind one rack that holds a batch back.
 import exec
 import net
 import settings
@@ -112,20 +113,44 @@ fn rush_through_largest_pile(port: net.Port) {
   if number(last, "left_at") != clear_at { panic("the estimate was {clear_at}, for {last}") }
 }
 
-fn main() {
+// All but 50 of the batch stay behind the first rack. Then the pile's last rack is fed again.
+fn hold_back_largest_pile(port: net.Port) {
+  (batch, last) = (longest_name(0), longest_name(max_racks - 1))
+  var kitchen = connect(port)
+  _ = kitchen.ask("EXIT BLOCKED", "OK")
+  _ = kitchen.ask("FEED {longest_name(0)} 20 20 20", "OK ahead=0")
+  for i in 1..max_racks {
+    _ = kitchen.ask("FEED {longest_name(i)} 20 20 20 {batch}", "OK ahead={i}")
+  }
+
+  _ = kitchen.ask("NEXT {batch}", "OK moved=50 held=949")
+  _ = kitchen.ask("NEXT {batch}", "OK moved=0 held=949")
+  _ = kitchen.ask("FEED {last} 20 20 20 {batch}", "ERR name_taken")
+  _ = kitchen.ask("FEED {last} 20 20 20 {longest_name(1)}", "ERR name_conflict")
+}
+
+fn with_server<E>(port: net.Port, work: fn() fails E) {
   program = Env.get("PROGRAM") else panic("PROGRAM isn't set")
-  port = settings.port("PORT") else panic("PORT isn't set")
   command = exec.any_program(program, ["--listen", "127.0.0.1:{port}", "--speed", "1000"])
   :started(server) = exec.start(command, exec.Start { output: :pipe, error: :inherit })
     else panic("the server didn't start")
   if Exec.stream(server, :output)?.next() is none { panic("the server didn't start") }
 
-  wash_largest_pile(port)
-  rush_through_largest_pile(port)
+  work()
 
   // On Windows, :term is a kill.
   stopped = exec.stop(server, :term, 10s)
   if stopped is not :exited(0) and Process.system() is not :windows {
     panic("the server didn't stop cleanly")
   }
+}
+
+fn main() {
+  port = settings.port("PORT") else panic("PORT isn't set")
+  with_server(port, () => {
+    wash_largest_pile(port)
+    rush_through_largest_pile(port)
+  })
+
+  with_server(port, () => hold_back_largest_pile(port))
 }
