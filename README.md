@@ -14,19 +14,31 @@ dose of detergent and the moment to dump dirty water.
 
 `--speed` is the number of simulated seconds in a real one, from 1 (the default) to 1000. All times
 in the protocol are simulated seconds since the server started. Nothing is saved, and there's no
-sign-in. Here is a session, in which the numbers depend on when each line arrives:
+sign-in.
 
-    > FEED table-1 18 40 10
+**Give each banquet new rack names and new batch names,** such as ones with its date in them. The
+machine can't know where a banquet ends, and it knows a name until 100,000 racks have come out
+after the last one that used it.
+- A rack under an old name isn't washed, and `RACK` gives the earlier rack's record, which may say
+  `verdict=clean`. Its `FEED` gets `ERR name_conflict`, or if its values and batch are the same too,
+  `ERR name_taken`, just as a retry does.
+- A batch under an old name is still the old batch. `BATCH` and `REWASHES` include the earlier
+  banquet's racks. If it was rushed, it still is, and that can't be undone: its new racks move up
+  by themselves, and a `RUSH` of another batch can't pass them.
+
+Here is a session, in which the numbers depend on when each line arrives:
+
+    > FEED 2027-01-09-gala-table-1 18 40 10 2027-01-09-gala-mains
     OK ahead=0
-    > FEED table-2 18 40 10
+    > FEED 2027-01-09-gala-table-2 18 40 10 2027-01-09-gala-mains
     OK ahead=1
-    > FEED table-3 18 40 10
+    > FEED 2027-01-09-gala-table-3 18 40 10 2027-01-09-gala-mains
     OK ahead=2
     > ESTIMATE
     OK racks=3 seconds=145 clear_at=145 assuming=nothing
     > STATUS
     OK now=71 pile=0 on_belt=3 belt_mm_s=20 limited_by=heat sprays=on supply=on water_used_ml=160450 detergent_used_mg=103028
-    > RACK table-1
+    > RACK 2027-01-09-gala-table-1
     OK state=on_belt zone=power_rinse position_mm=1706
     > TANKS
     OK 4
@@ -34,7 +46,7 @@ sign-in. Here is a session, in which the numbers depend on when each line arrive
     tank=wash water_ml=60000 temp_c=63.9 soil_ppm=818 detergent_ppm=1704 heater=on dumps=0
     tank=power_rinse water_ml=40000 temp_c=73.8 soil_ppm=3 detergent_ppm=6 heater=on dumps=0
     tank=final_rinse water_ml=20000 temp_c=86.0 soil_ppm=0 detergent_ppm=0 heater=on dumps=0
-    > RACK table-1
+    > RACK 2027-01-09-gala-table-1
     OK state=finished verdict=clean fed_at=0 entered_at=0 left_at=104 wash_s=42 rinse_s=12 rinse_c=86.0 plates_c=80.0 soil_mg=26 detergent_mg=0
 
 ## The protocol

@@ -397,6 +397,23 @@ test "STATUS shows no run-out for an empty tunnel, and one that's under way can 
   expect ask("STATUS").ends_with(" runout=waiting")
 }
 
+test "a batch carries over to a later banquet only if its name does" {
+  _ = ask("FEED earlier 18 40 10 mains")
+  _ = ask("RUSH mains")
+  run_until(24 * 3600)
+
+  (mains, moved, seconds, earlier) = each(
+    ("mains", 0, 1418, "clean=1 rewash=0 clean_plates=18 rushed=yes"),
+    ("mains-2027-01-10", 2, 134, "clean=0 rewash=0 clean_plates=0 rushed=no"),
+  )
+  _ = ask("EXIT BLOCKED")
+  feed_batch(mains, 40)
+  feed_batch("dessert", 2, "18 20 10")
+  expect ask("RUSH dessert") == "OK moved={moved}"
+  expect ask("ESTIMATE dessert").starts_with("OK racks=2 seconds={seconds} ")
+  expect ask("BATCH {mains}") == "OK waiting=40 on_belt=0 {earlier}"
+}
+
 // Washes light racks with no batch, until the last has come out.
 fn wash_others(first: Int, count: Int) {
   shared_state.change(Shared, (state, _) => {
