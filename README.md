@@ -117,6 +117,11 @@ The verdict is `clean`, or `rewash` with the first of these reasons that applies
 | `cold_rinse` | A final rinse that was never below 82 °C. `rinse_c` is its coldest. |
 | `still_soiled` | Plates with no more than 100 mg of soil each. `soil_mg` is what's left on the whole rack. |
 
+`plates_c` is the plates' temperature at the end of their last second under a spray. In this
+simulation, plates gain and lose heat only under the sprays, and not in the pile, on a stopped belt
+or during a run-out. So a rack that stood in the power rinse for an hour and was then run out may
+show `plates_c=70.2`, though real plates would have cooled. No verdict depends on it.
+
 ## What's proved
 
 These hold for every sequence of commands. The numbers are those above and in NOTES.md.

@@ -38,6 +38,19 @@ test "a rack that's run out of the wash has had no rinse" {
       + " wash_s=6 rinse_s=0 rinse_c=none plates_c=58.6 soil_mg=2817 detergent_mg=225"
 }
 
+test "plates keep the temperature of their last spray through a stop and a run-out" {
+  var machine = machine_with_rack()
+  _ = machine.run(70)
+  expect machine.conveyor.slots[0].zone() is :power_rinse
+  sprayed = machine.conveyor.racks[0].temperature()
+
+  machine.handle(:exit_blocked)
+  _ = machine.run(3600)
+  machine.handle(:run_out)
+  machine.handle(:exit_cleared)
+  expect reply_for(machine.run(60)).contains(" plates_c={celsius(sprayed)} ")
+}
+
 test "a rack that's still dirty says so" {
   var machine = machine_with_rack(plates: 1, soil_grams: 100)
   expect reply_for(machine.run(200))
