@@ -206,9 +206,13 @@ pub fn Conveyor.spray(edit self, edit tanks: Tanks) {
   }
 
   for i, slot in @slots {
-    // The racks before `i` have had their second, and the rest are as they were.
+    // No rack comes or goes.
     invariant @racks.size == old @racks.size
+
+    // The racks from `i` on are as they were.
     invariant every j in i..@racks.size { @racks[j] == old @racks[j] }
+
+    // Those before it have had their second.
     invariant every j in 0..i {
       zone = zone_at(@slots[j].position_mm)
       treatment.counts_one_second(

@@ -83,8 +83,9 @@ pub proof fn keeps_the_others(batch: Name, before: [Load], after: [Load], from: 
 
   claim is_permutation(after, before) and others(batch, after) == others(batch, before)
 
-  // The rack just changes places with those that it passed.
   (front, passed, back) = (before[..to], before[to..from], before[from + 1..])
+
+  // The rack just changes places with those that it passed.
   prove before == front + passed + [before[from]] + back
   prove after == front + [before[from]] + passed + back
 }

@@ -270,6 +270,13 @@ pub fn State.put_next(edit self, batch: Name) -> Promotion? {
 
   // Just this once, its racks move up as if no other batch were rushed.
   moved = @machine.move_batch_up(batch, Rushed.only(batch))
+
+  // So each stops behind a rack of its own batch, or behind one that has reached the limit.
+  prove every i in @machine.conveyor.slots.size + 1..@machine.conveyor.racks.size {
+    (ahead, rack) = (@machine.conveyor.racks[i - 1], @machine.conveyor.racks[i])
+    if rack.load.batch == batch { ahead.load.batch == batch or ahead.overtakers >= 50 }
+  }
+
   proof conveyor.stops_only_for_earlier_racks(@machine.conveyor)
   Promotion { moved, held: @machine.conveyor.count_behind_others(batch) }
 }
