@@ -33,9 +33,9 @@ None.
   a tank is over its limit, no rack goes in until the tunnel has emptied. Then, or after a minute
   with no racks, each tank that's over half of its limit is dumped. No dump begins while the water
   is off, or while there's a rack in the tunnel.
-- With an empty tunnel, `limited_by` is `dump` while a dump is due, even if it's waiting for the
-  water to come back. Once the tanks have drained, it's `low_water` until they're three quarters
-  full.
+- With racks waiting, an empty tunnel and a clear exit, `limited_by` is `dump` while a dump is due,
+  even if it's waiting for the water to come back. Once the tanks have drained, it's `low_water`
+  until they're three quarters full.
 - The wash is dosed to 1,500 ppm of detergent, plus a quarter of its soil, at up to 3 g a second.
 - Racks go in while the water is off, until the final rinse runs low. Those in the tunnel are then
   stranded until it's back or they're run out.
