@@ -1,6 +1,6 @@
 // These tests run the real main on a simulated network and clock.
 import tasks
-import server/scenarios { checkpoint, send_sigterm, wait, write_bytes }
+import server/scenarios { checkpoint, close, send_sigterm, wait, write_bytes }
 import ./estimate
 import ./machine { Event, Machine }
 import ./rack { Celsius, Load, Name, Plates, SoilGrams }
@@ -431,6 +431,35 @@ test "a line that isn't a command closes the connection" with scenarios {
     reply = write_bytes("kitchen", "{line}\nTANKS\n", 1s)
     expect reply.bytes() == "ERR bad_command\n"
     expect reply.is_closed()
+  })
+}
+
+test "any white space parts a line's words, and capitals differ from small letters" with scenarios {
+  with_server(() => {
+    _ = ask("EXIT BLOCKED")
+    expect ask("  FEED\ta  18 40 10 x \r") == "OK ahead=0"
+    expect ask("RACK A") == "ERR unknown_rack"
+    expect ask("BATCH X") == "ERR unknown_batch"
+    expect ask("FEED A 18 40 10") == "OK ahead=1"
+
+    // A bare CR doesn't end the line.
+    expect ask("FEED b 18 40 10\ry") == "OK ahead=2"
+    expect ask("BATCH y").starts_with("OK waiting=1 ")
+  })
+}
+
+test "nothing after a bad line is carried out, and nor is a line with no newline" with scenarios {
+  with_server(() => {
+    _ = ask("EXIT BLOCKED")
+    reply = write_bytes("kitchen", "FEED c 18 40 10\nFEED d 21 40 10\nFEED e 18 40 10\n", 1s)
+    expect reply.bytes() == "OK ahead=0\nERR bad_command\n"
+    expect reply.is_closed()
+
+    _ = write_bytes("second", "FEED f 18 40 10", 1s)
+    close("second")
+
+    expect ask("RACK c", "third") == "OK state=waiting ahead=0"
+    for rack in ["d", "e", "f"] { expect ask("RACK {rack}", "third") == "ERR unknown_rack" }
   })
 }
 

@@ -442,3 +442,77 @@ test "a batch is forgotten with its last record, and its name then starts a new 
   _ = ask("FEED x3 1 0 60 x")
   expect ask("BATCH x") == "OK waiting=1 on_belt=0 clean=0 rewash=0 clean_plates=0 rushed=no"
 }
+
+test "a rack that's run out is clean if it has had its last second of rinse" {
+  _ = ask("FEED a 20 500 10 x")
+  run_until(140)
+  _ = ask("RUNOUT")
+  run_until(150)
+  expect ask("RACK a")
+    == "OK state=finished verdict=clean fed_at=0 entered_at=0 left_at=145 wash_s=64 rinse_s=10"
+      + " rinse_c=86.0 plates_c=79.2 soil_mg=12 detergent_mg=0"
+  expect ask("REWASHES x") == "OK 0"
+}
+
+test "a rack that's run out a second sooner has had a short rinse" {
+  _ = ask("FEED a 20 500 10 x")
+  run_until(139)
+  _ = ask("RUNOUT")
+  run_until(150)
+  record = ask("RACK a")
+  expect record.starts_with("OK state=finished verdict=rewash reason=short_rinse ")
+  expect record.contains(" left_at=145 ") and record.contains(" rinse_s=9 ")
+  expect ask("REWASHES x") == "OK 1\nrack=a reason=short_rinse"
+}
+
+test "a dump waits for the water, and STATUS blames it only once a rack is waiting" {
+  for rack in ["a", "b"] { _ = ask("FEED {rack} 20 500 10") }
+  run_until(260)
+  _ = ask("WATER OFF")
+  run_until(400)
+  wash = copy ask("TANKS").lines()[2]
+  expect wash.starts_with("tank=wash ")
+  expect wash.contains(" soil_ppm=6858 ") and wash.ends_with(" dumps=0")
+  expect ask("STATUS").contains(" limited_by=no_racks ")
+
+  _ = ask("FEED c 18 40 10")
+  expect ask("STATUS").contains(" limited_by=dump ")
+  expect ask("ESTIMATE") == "OK racks=1 seconds=235 clear_at=635 assuming=water_on"
+
+  _ = ask("WATER ON")
+  run_until(635)
+  expect ask("RACK c").contains(" verdict=clean fed_at=400 entered_at=491 left_at=635 ")
+}
+
+test "an estimate allows for a run-out, and repeating the RUNOUT changes nothing" {
+  for i in 1..=5 { _ = ask("FEED r{i} 18 40 10") }
+  run_until(78)
+  for line in ["EXIT BLOCKED", "RUNOUT"] { _ = ask(line) }
+  expect ask("ESTIMATE") == "OK racks=5 seconds=175 clear_at=253 assuming=exit_clear"
+
+  run_until(100)
+  for line in ["RUNOUT", "EXIT CLEAR"] { _ = ask(line) }
+  run_until(130)
+  _ = ask("RUNOUT")
+  expect ask("ESTIMATE") == "OK racks=4 seconds=145 clear_at=275 assuming=nothing"
+
+  run_until(275)
+  expect ask("RACK r5").contains(" verdict=clean fed_at=0 entered_at=181 left_at=275 ")
+}
+
+test "a rack is rewashed under a new name, and its batch still lists the first try" {
+  _ = ask("FEED q 1 100 10 x")
+  run_until(200)
+  expect ask("RACK q").contains(" reason=still_soiled ")
+  expect ask("FEED q 1 100 10 x") == "ERR name_taken"
+  expect ask("NEXT x") == "OK moved=0"
+
+  _ = ask("EXIT BLOCKED")
+  expect ask("FEED a 18 40 10") == "OK ahead=0"
+  expect ask("FEED q2 1 5 50 x") == "OK ahead=0"
+
+  _ = ask("EXIT CLEAR")
+  run_until(400)
+  expect ask("BATCH x") == "OK waiting=0 on_belt=0 clean=1 rewash=1 clean_plates=1 rushed=yes"
+  expect ask("REWASHES x") == "OK 1\nrack=q reason=still_soiled"
+}
