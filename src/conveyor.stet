@@ -1,6 +1,9 @@
 // Keeps track of every rack that hasn't come out yet, whether it's in the pile or on the belt.
+// This file runs the belt and the sprays, and pile.stet puts the pile in order.
+part pile
+
 import ./fairness { Turn }
-import ./rack { Load, Name, Rack }
+import ./rack { Load, Name, Rack, are_names_distinct }
 import ./record { Record }
 import ./rushing { Rushed }
 import ./tank { Zone }
@@ -35,7 +38,7 @@ pub type Conveyor {
     @turns[at] == Turn { number: rack.number, load: rack.load }
       and fairness.times_overtaken(@turns, at) == rack.overtakers
   }
-  claim every method except [feed, move_up] { @turns == old @turns }
+  claim every method except [feed, move_up, move_batch_up] { @turns == old @turns }
   claim @slots.size <= @racks.size
   claim every slot in @slots { 0 <= slot.position_mm < tunnel_length_mm }
   // A rack has no treatment to its name until it's on the belt.
@@ -79,101 +82,6 @@ pub fn Conveyor.feed(edit self, take rack: Rack) {
   @turns = proof_only(@turns + [Turn { number: @turns.size, load: rack.load }])
   @racks.push(rack)
   @racks_fed += 1
-}
-
-// Moves the waiting rack at `from` past all the racks that it may pass, and returns its new index.
-pub fn Conveyor.move_up(edit self, from: Size, rushed: Rushed) -> Size {
-  proved require @slots.size <= from < @racks.size and rushed.has(@racks[from].load.batch)
-
-  claim rushing.has_moved_up(old @racks, @racks, from, result, rushed)
-  claim if result == from { identical(self, old self) }
-  claim @turns.size == old @turns.size
-  claim every at in 0..@turns.size - @racks.size { @turns[at] == old @turns[at] }
-  claim result >= @slots.size and @is_held_back(result, rushed)
-  claim every quantity: Quantity { @amount(quantity) == old @amount(quantity) }
-
-  var place = from
-  while place > @slots.size and rushing.can_be_passed(@racks[place - 1], rushed) {
-    invariant place >= @slots.size and rushing.has_moved_up(old @racks, @racks, from, place, rushed)
-
-    spec turn = @turns.size - @racks.size + place
-    proof fairness.passing_is_fair(@turns, turn)
-    @turns = proof_only(@turns.swapped(turn - 1, turn))
-    @racks[place].pass(edit @racks[place - 1])
-    @racks.swap(place - 1, place)
-    place -= 1
-  }
-
-  place
-}
-
-// Whether the waiting rack at this index is at the front of the pile, or behind one that it can't
-// pass.
-pub spec fn Conveyor.is_held_back(self, index: Int, rushed: Rushed) -> Bool {
-  index == @slots.size
-    or (0 < index <= @racks.size and rushing.holds_its_place(@racks[index - 1], rushed))
-}
-
-// Whether each of the batch's waiting racks before `end` is as far up as it may go.
-pub spec fn Conveyor.is_moved_up(self, batch: Name, rushed: Rushed, end: Int) -> Bool {
-  every i in @slots.size..min(end, @racks.size) {
-    if @racks[i].load.batch == batch { @is_held_back(i, rushed) }
-  }
-}
-
-// Whether the batch's waiting racks are at the front of the pile. The only other rack that one may
-// be just behind is one that was fed before it, and that 50 others have overtaken already.
-pub spec fn Conveyor.is_next(self, batch: Name) -> Bool {
-  every i in @slots.size + 1..@racks.size {
-    (ahead, rack) = (@racks[i - 1], @racks[i])
-    if rack.load.batch == batch {
-      ahead.load.batch == batch or (ahead.number < rack.number and ahead.overtakers == 50)
-    }
-  }
-}
-
-// How many of the batch's waiting racks have a waiting rack from outside the batch ahead of them.
-pub fn Conveyor.count_behind_others(self, batch: Name) -> Size {
-  claim result == range_list(@slots.size, @racks.size).count(i => @is_behind_another(batch, i))
-  claim (result == 0) == @is_at_front(batch)
-
-  var count: Size = 0, has_seen_another = false
-  for i in @slots.size..@racks.size {
-    invariant has_seen_another == any j in @slots.size..i { @racks[j].load.batch != batch }
-    invariant count == range_list(@slots.size, i).count(j => @is_behind_another(batch, j))
-    invariant (count == 0) == every j in @slots.size..i { not @is_behind_another(batch, j) }
-
-    if @racks[i].load.batch != batch {
-      has_seen_another = true
-    } else if has_seen_another {
-      count += 1
-    }
-  }
-
-  count
-}
-
-pub spec fn Conveyor.is_behind_another(self, batch: Name, index: Int) -> Bool {
-  0 <= index < @racks.size
-    and @racks[index].load.batch == batch
-    and any ahead in @slots.size..index { @racks[ahead].load.batch != batch }
-}
-
-// Whether no waiting rack from outside the batch is ahead of one of its racks.
-pub spec fn Conveyor.is_at_front(self, batch: Name) -> Bool {
-  every first in @slots.size..@racks.size {
-    every second in first + 1..@racks.size {
-      @racks[first].load.batch == batch or @racks[second].load.batch != batch
-    }
-  }
-}
-
-// The limit never stops a rack from winning its place back.
-pub proof fn stops_only_for_earlier_racks(conveyor: Conveyor) {
-  claim every i in 1..conveyor.racks.size {
-    (ahead, rack) = (conveyor.racks[i - 1], conveyor.racks[i])
-    if ahead.overtakers >= 50 { ahead.number < rack.number and ahead.overtakers == 50 }
-  }
 }
 
 // Whether a rack is waiting, and the one before it has gone its own length into the tunnel.

@@ -70,55 +70,20 @@ pub fn Machine.feed(edit self, load: Load) {
   @conveyor.feed(rack)
 }
 
-// Moves a rushed rack up the pile, and returns the number of racks that are then ahead of it.
+// Only the machine can change its conveyor, so these two pass the call on to pile.stet.
 pub fn Machine.move_up(edit self, from: Size, rushed: Rushed) -> Size {
   proved require @conveyor.slots.size <= from < @conveyor.racks.size
   proved require rushed.has(@conveyor.racks[from].load.batch)
 
-  claim rushing.has_moved_up(old @conveyor.racks, @conveyor.racks, from, result, rushed)
-  claim result >= @conveyor.slots.size and @conveyor.is_held_back(result, rushed)
-  claim if result == from { identical(self, old self) }
+  claim conveyor.has_moved_up(old @conveyor.racks, @conveyor.racks, from, result, rushed)
 
   @conveyor.move_up(from, rushed)
 }
 
-// Moves a batch's waiting racks up, frontmost first, and returns the number that gained a place.
 pub fn Machine.move_batch_up(edit self, batch: Name, rushed: Rushed) -> Size {
   proved require rushed.has(batch) and are_names_distinct(@conveyor.loads())
 
-  claim is_permutation(@conveyor.loads(), old @conveyor.loads())
-  claim @conveyor.is_moved_up(batch, rushed, @conveyor.racks.size)
-  claim every i, rack in old @conveyor.racks {
-    if rack.load.batch != batch and rushing.holds_its_place(rack, rushed) {
-      @conveyor.racks[i] == rack
-    }
-  }
-
-  claim if (old @conveyor).is_moved_up(batch, rushed, @conveyor.racks.size) {
-    result == 0 and identical(self, old self)
-  }
-
-  claim rushing.others(batch, @conveyor.loads()) == rushing.others(batch, old @conveyor.loads())
-  claim result
-    == rushing.count_moved(batch, old @conveyor.loads(), @conveyor.loads(), @conveyor.racks.size)
-
-  // A rack that moves up leaves those that were behind it where they are, so none is skipped.
-  var moved: Size = 0
-  for i in @conveyor.slots.size..@conveyor.racks.size {
-    // The claims hold for the racks before `i`, and the rest are as they were.
-    invariant is_permutation(@conveyor.loads(), old @conveyor.loads())
-    invariant every j in i..@conveyor.racks.size { @conveyor.racks[j] == old @conveyor.racks[j] }
-    invariant moved == rushing.count_moved(batch, old @conveyor.loads(), @conveyor.loads(), i)
-
-    if @conveyor.racks[i].load.batch != batch { continue }
-    spec before = @conveyor.loads()
-    place = @move_up(i, rushed)
-    if place < i { moved += 1 }
-    proof rushing.keeps_the_others(batch, before, @conveyor.loads(), i, place)
-    proof rushing.counts_one_move(batch, old @conveyor.loads(), before, @conveyor.loads(), i, place)
-  }
-
-  moved
+  @conveyor.move_batch_up(batch, rushed)
 }
 
 // What the kitchen can do to the machine, apart from feeding it and ordering its pile.

@@ -151,7 +151,7 @@ pub fn State.feed(edit self, load: Load) -> Size fails Refusal {
       and @machine.conveyor.slots.size <= result <= old @machine.conveyor.racks.size
       and @machine.conveyor.is_held_back(result, @rushed)
       and (old @machine.conveyor.racks)[result..].all(
-        rack => not rushing.holds_its_place(rack, @rushed)
+        rack => not conveyor.holds_its_place(rack, @rushed)
       )
       and @machine.conveyor.loads()
         == (old @machine.conveyor.loads())[..result]
@@ -198,16 +198,16 @@ pub fn State.rush(edit self, batch: Name) -> Size? {
 
   // It passes no rack that was already rushed, or that 50 others had overtaken.
   claim every i, rack in old @machine.conveyor.racks {
-    if rack.load.batch != batch and rushing.holds_its_place(rack, @rushed) {
+    if rack.load.batch != batch and conveyor.holds_its_place(rack, @rushed) {
       @machine.conveyor.racks[i] == rack
     }
   }
 
   // The other racks keep their order, and `moved` counts the batch's racks that left their place.
-  claim rushing.others(batch, @machine.conveyor.loads())
-    == rushing.others(batch, old @machine.conveyor.loads())
+  claim conveyor.others(batch, @machine.conveyor.loads())
+    == conveyor.others(batch, old @machine.conveyor.loads())
   claim if result is some(moved) {
-    moved == rushing.count_moved(
+    moved == conveyor.count_moved(
       batch,
       old @machine.conveyor.loads(),
       @machine.conveyor.loads(),
@@ -245,10 +245,10 @@ pub fn State.put_next(edit self, batch: Name) -> Promotion? {
   claim if result is none { identical(self, old self) }
 
   // The other racks keep their order, and `moved` counts the batch's racks that left their place.
-  claim rushing.others(batch, @machine.conveyor.loads())
-    == rushing.others(batch, old @machine.conveyor.loads())
+  claim conveyor.others(batch, @machine.conveyor.loads())
+    == conveyor.others(batch, old @machine.conveyor.loads())
   claim if result is some(promotion) {
-    promotion.moved == rushing.count_moved(
+    promotion.moved == conveyor.count_moved(
       batch,
       old @machine.conveyor.loads(),
       @machine.conveyor.loads(),

@@ -1,0 +1,228 @@
+// The order of the pile: how a rushed rack moves up, and where it has to stop. This is a part of
+// the conveyor because the pile is the end of its list of racks. fairness.stet says what it means
+// for no rack to be starved.
+part of conveyor
+
+// No more racks than this that were fed after a rack come out before it, so none waits forever.
+const max_overtakers = 50
+
+fn can_be_passed(rack: Rack, rushed: Rushed) -> Bool {
+  claim result == not holds_its_place(rack, rushed)
+
+  rack.overtakers < max_overtakers and not rushed.has(rack.load.batch)
+}
+
+// Moves the waiting rack at `from` past all the racks that it may pass, and returns its new index.
+pub fn Conveyor.move_up(edit self, from: Size, rushed: Rushed) -> Size {
+  proved require @slots.size <= from < @racks.size and rushed.has(@racks[from].load.batch)
+
+  claim @has_only_reordered_the_pile(old self)
+  claim has_moved_up(old @racks, @racks, from, result, rushed)
+  claim if result == from { identical(self, old self) }
+  claim result >= @slots.size and @is_held_back(result, rushed)
+
+  var place = from
+  while place > @slots.size and can_be_passed(@racks[place - 1], rushed) {
+    invariant place >= @slots.size and has_moved_up(old @racks, @racks, from, place, rushed)
+
+    spec turn = @turns.size - @racks.size + place
+    proof fairness.passing_is_fair(@turns, turn)
+    @turns = proof_only(@turns.swapped(turn - 1, turn))
+    @racks[place].pass(edit @racks[place - 1])
+    @racks.swap(place - 1, place)
+    place -= 1
+  }
+
+  place
+}
+
+// Moves a batch's waiting racks up, frontmost first, and returns the number that gained a place.
+pub fn Conveyor.move_batch_up(edit self, batch: Name, rushed: Rushed) -> Size {
+  proved require rushed.has(batch) and are_names_distinct(@loads())
+
+  claim @has_only_reordered_the_pile(old self)
+  claim is_permutation(@loads(), old @loads())
+  claim @is_moved_up(batch, rushed, @racks.size)
+  claim every i, rack in old @racks {
+    if rack.load.batch != batch and holds_its_place(rack, rushed) { @racks[i] == rack }
+  }
+
+  claim if (old self).is_moved_up(batch, rushed, @racks.size) {
+    result == 0 and identical(self, old self)
+  }
+
+  claim others(batch, @loads()) == others(batch, old @loads())
+  claim result == count_moved(batch, old @loads(), @loads(), @racks.size)
+
+  // A rack that moves up leaves those that were behind it where they are, so none is skipped.
+  var moved: Size = 0
+  for i in @slots.size..@racks.size {
+    // The claims hold for the racks before `i`, and the rest are as they were.
+    invariant is_permutation(@loads(), old @loads())
+    invariant every j in i..@racks.size { @racks[j] == old @racks[j] }
+    invariant moved == count_moved(batch, old @loads(), @loads(), i)
+
+    if @racks[i].load.batch != batch { continue }
+    spec before = @loads()
+    place = @move_up(i, rushed)
+    if place < i { moved += 1 }
+    proof keeps_the_others(batch, before, @loads(), i, place)
+    proof counts_one_move(batch, old @loads(), before, @loads(), i, place)
+  }
+
+  moved
+}
+
+// How many of the batch's waiting racks have a waiting rack from outside the batch ahead of them.
+pub fn Conveyor.count_behind_others(self, batch: Name) -> Size {
+  claim result == range_list(@slots.size, @racks.size).count(i => @is_behind_another(batch, i))
+  claim (result == 0) == @is_at_front(batch)
+
+  var count: Size = 0, has_seen_another = false
+  for i in @slots.size..@racks.size {
+    invariant has_seen_another == any j in @slots.size..i { @racks[j].load.batch != batch }
+    invariant count == range_list(@slots.size, i).count(j => @is_behind_another(batch, j))
+    invariant (count == 0) == every j in @slots.size..i { not @is_behind_another(batch, j) }
+
+    if @racks[i].load.batch != batch {
+      has_seen_another = true
+    } else if has_seen_another {
+      count += 1
+    }
+  }
+
+  count
+}
+
+// ## The rules for moving up
+// These repeat the limit on purpose, so that a slip in the code above is caught.
+
+// Moving up doesn't touch the racks that are on the belt or have come out, or what any rack
+// carries.
+pub spec fn Conveyor.has_only_reordered_the_pile(self, before: Conveyor) -> Bool {
+  @slots == before.slots
+    and before.racks[..before.slots.size].is_prefix_of(@racks)
+    and @turns.size == before.turns.size
+    and (every at in 0..@turns.size - @racks.size { @turns[at] == before.turns[at] })
+    and every quantity: Quantity { @amount(quantity) == before.amount(quantity) }
+}
+
+pub spec fn holds_its_place(rack: Rack, rushed: Rushed) -> Bool {
+  rack.overtakers >= 50 or rushed.has(rack.load.batch)
+}
+
+// Whether the rack at `from` has gone to `to`, past racks that it may pass. Each of those is a
+// place further back, and nothing else has changed but their counts of overtakers and its own.
+pub spec fn has_moved_up(
+  before: [Rack],
+  after: [Rack],
+  from: Int,
+  to: Int,
+  rushed: Rushed,
+) -> Bool {
+  0 <= to <= from < before.size
+    and after.size == before.size
+    and after[to].is_same_but_for_overtakers(before[from])
+    and (to < from or after[to] == before[from])
+    and (every i in 0..after.size { to <= i <= from or after[i] == before[i] })
+    and every i in to + 1..from + 1 {
+      after[i].is_same_but_for_overtakers(before[i - 1])
+        and not holds_its_place(before[i - 1], rushed)
+    }
+}
+
+pub spec fn others(batch: Name, loads: [Load]) -> [Load] {
+  loads.filter(load => load.batch != batch)
+}
+
+// How many of the batch's racks before `end` are no longer where they were.
+pub spec fn count_moved(batch: Name, before: [Load], after: [Load], end: Int) -> Int {
+  range_list(0, end).count(i => before.get(i)?.batch == batch and after.get(i) != before.get(i))
+}
+
+// Whether the waiting rack at this index is at the front of the pile, or behind one that it can't
+// pass.
+pub spec fn Conveyor.is_held_back(self, index: Int, rushed: Rushed) -> Bool {
+  index == @slots.size or (0 < index <= @racks.size and holds_its_place(@racks[index - 1], rushed))
+}
+
+// Whether each of the batch's waiting racks before `end` is as far up as it may go.
+pub spec fn Conveyor.is_moved_up(self, batch: Name, rushed: Rushed, end: Int) -> Bool {
+  every i in @slots.size..min(end, @racks.size) {
+    if @racks[i].load.batch == batch { @is_held_back(i, rushed) }
+  }
+}
+
+// Whether the batch's waiting racks are at the front of the pile. The only other rack that one may
+// be just behind is one that was fed before it, and that 50 others have overtaken already.
+pub spec fn Conveyor.is_next(self, batch: Name) -> Bool {
+  every i in @slots.size + 1..@racks.size {
+    (ahead, rack) = (@racks[i - 1], @racks[i])
+    if rack.load.batch == batch {
+      ahead.load.batch == batch or (ahead.number < rack.number and ahead.overtakers == 50)
+    }
+  }
+}
+
+pub spec fn Conveyor.is_behind_another(self, batch: Name, index: Int) -> Bool {
+  0 <= index < @racks.size
+    and @racks[index].load.batch == batch
+    and any ahead in @slots.size..index { @racks[ahead].load.batch != batch }
+}
+
+// Whether no waiting rack from outside the batch is ahead of one of its racks.
+pub spec fn Conveyor.is_at_front(self, batch: Name) -> Bool {
+  every first in @slots.size..@racks.size {
+    every second in first + 1..@racks.size {
+      @racks[first].load.batch == batch or @racks[second].load.batch != batch
+    }
+  }
+}
+
+// ## Lemmas
+
+// Whether one of the batch's racks has gone from `from` to `to`, past racks that aren't in it.
+spec fn is_one_move(batch: Name, before: [Load], after: [Load], from: Int, to: Int) -> Bool {
+  0 <= to <= from < before.size
+    and after.size == before.size
+    and before[from].batch == batch
+    and after[to] == before[from]
+    and (every i in 0..after.size { to <= i <= from or after[i] == before[i] })
+    and every i in to + 1..from + 1 { after[i] == before[i - 1] and after[i].batch != batch }
+}
+
+proof fn keeps_the_others(batch: Name, before: [Load], after: [Load], from: Int, to: Int) {
+  require is_one_move(batch, before, after, from, to)
+
+  claim is_permutation(after, before) and others(batch, after) == others(batch, before)
+
+  (front, passed, back) = (before[..to], before[to..from], before[from + 1..])
+
+  // The rack just changes places with those that it passed.
+  prove before == front + passed + [before[from]] + back
+  prove after == front + [before[from]] + passed + back
+}
+
+proof fn counts_one_move(
+  batch: Name,
+  first: [Load],
+  before: [Load],
+  after: [Load],
+  from: Int,
+  to: Int,
+) {
+  require is_one_move(batch, before, after, from, to)
+  require first.size == before.size and first[from] == before[from]
+  require every i in 0..from { first[i] != first[from] }
+
+  claim count_moved(batch, first, after, from + 1)
+    == count_moved(batch, first, before, from) + Int(to < from)
+}
+
+// The limit never stops a rack from winning its place back.
+pub proof fn stops_only_for_earlier_racks(conveyor: Conveyor) {
+  claim every i in 1..conveyor.racks.size {
+    (ahead, rack) = (conveyor.racks[i - 1], conveyor.racks[i])
+    if ahead.overtakers >= 50 { ahead.number < rack.number and ahead.overtakers == 50 }
+  }
+}
