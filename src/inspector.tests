@@ -49,7 +49,7 @@ fn Inspector.take_step(edit self, step: Step) {
       var rushed = Rushed()
       rushed.add("x")
       @machine.feed(load)
-      @racks.insert(@machine.move_up(@racks.size, rushed), Notes { load, fed_at: @now })
+      @racks.insert(@machine.move_up(@racks.size, :rush, rushed), Notes { load, fed_at: @now })
       @racks_fed += 1
     }
     :happen(event) => {

@@ -1,7 +1,7 @@
 // The whole dishwasher, which moves forward one simulated second at a time. It uses no clock of its
 // own, so the same commands at the same seconds always give the same results.
 import ./controller { Pace }
-import ./conveyor { BeltSpeed, Conveyor }
+import ./conveyor { BeltSpeed, Conveyor, Urgency }
 import ./dumping { DumpPlan }
 import ./meters { Meters }
 import ./rack { Load, Name, Rack, are_names_distinct }
@@ -71,19 +71,19 @@ pub fn Machine.feed(edit self, load: Load) {
 }
 
 // Only the machine can change its conveyor, so these two pass the call on to pile.stet.
-pub fn Machine.move_up(edit self, from: Size, rushed: Rushed) -> Size {
+pub fn Machine.move_up(edit self, from: Size, urgency: Urgency, rushed: Rushed) -> Size {
   proved require @conveyor.slots.size <= from < @conveyor.racks.size
   proved require rushed.has(@conveyor.racks[from].load.batch)
 
-  claim conveyor.has_moved_up(old @conveyor.racks, @conveyor.racks, from, result, rushed)
+  claim conveyor.has_moved_up(old @conveyor.racks, @conveyor.racks, from, result, urgency, rushed)
 
-  @conveyor.move_up(from, rushed)
+  @conveyor.move_up(from, urgency, rushed)
 }
 
-pub fn Machine.move_batch_up(edit self, batch: Name, rushed: Rushed) -> Size {
+pub fn Machine.move_batch_up(edit self, batch: Name, urgency: Urgency, rushed: Rushed) -> Size {
   proved require rushed.has(batch) and are_names_distinct(@conveyor.loads())
 
-  @conveyor.move_batch_up(batch, rushed)
+  @conveyor.move_batch_up(batch, urgency, rushed)
 }
 
 // What the kitchen can do to the machine, apart from feeding it and ordering its pile.

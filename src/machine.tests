@@ -264,7 +264,7 @@ fn Machine.feed_rushed(edit self, name: Name) -> Size {
   var rushed = Rushed()
   rushed.add("x")
   @feed(Load { name, plates: 18, soil_grams: 40, celsius: 10, batch: "x" })
-  @move_up(@conveyor.racks.size - 1, rushed)
+  @move_up(@conveyor.racks.size - 1, :rush, rushed)
 }
 
 test "a rushed rack goes to the front of the pile, whatever is holding the belt" {
@@ -315,6 +315,6 @@ test "a rack that wins its place back is no longer counted as overtaken" {
   expect machine.conveyor.racks.map(rack => rack.overtakers) == [0, 1, 1]
 
   rushed.add("y")
-  expect machine.move_up(2, rushed) == 0
+  expect machine.move_up(2, :rush, rushed) == 0
   expect machine.conveyor.racks.map(rack => rack.overtakers) == [0, 0, 2]
 }

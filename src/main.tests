@@ -1,6 +1,7 @@
 // These tests run the real main on a simulated network and clock.
 import tasks
 import server/scenarios { checkpoint, close, send_sigterm, wait, write_bytes }
+import ./conveyor { Urgency }
 import ./estimate
 import ./machine { Event, Machine }
 import ./rack { Celsius, Load, Name, Plates, SoilGrams }
@@ -291,18 +292,18 @@ fn Twin.take_step(edit self, step: Step) {
       } else {
         var ahead = @machine.conveyor.racks.size
         @machine.feed(Load { name, plates, soil_grams, celsius, batch })
-        if @rushed.has(batch) { ahead = @machine.move_up(ahead, @rushed) }
+        if @rushed.has(batch) { ahead = @machine.move_up(ahead, :rush, @rushed) }
         expect reply == "OK ahead={ahead}"
         @feed_lines[name] = line
       }
     }
     :rush(batch) => {
       reply = @ask("RUSH {batch.name}")
-      expect reply == @rush(batch.name)
+      expect reply == @rush(batch.name, :rush)
     }
     :next(batch) => {
       reply = @ask("NEXT {batch.name}")
-      expect reply == @rush(batch.name, is_next: true)
+      expect reply == @rush(batch.name, :next)
     }
     :happen(event) => {
       expect @ask(line_for(event)) == "OK"
@@ -312,14 +313,15 @@ fn Twin.take_step(edit self, step: Step) {
   }
 }
 
-fn Twin.rush(edit self, batch: Name, is_next: Bool = false) -> Text {
+fn Twin.rush(edit self, batch: Name, urgency: Urgency) -> Text {
   if @batch_replies(batch).starts_with("ERR") { return "ERR unknown_batch" }
   @rushed.add(batch)
-  rushed = if is_next { Rushed.only(batch) } else { copy @rushed }
   var moved = 0
   for i, rack in copy @machine.conveyor.racks {
     is_waiting = i >= @machine.conveyor.slots.size
-    if is_waiting and rack.load.batch == batch { moved += Int(@machine.move_up(i, rushed) < i) }
+    if is_waiting and rack.load.batch == batch {
+      moved += Int(@machine.move_up(i, urgency, @rushed) < i)
+    }
   }
 
   "OK moved={moved}"

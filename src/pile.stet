@@ -6,24 +6,38 @@ part of conveyor
 // No more racks than this that were fed after a rack come out before it, so none waits forever.
 const max_overtakers = 50
 
-fn can_be_passed(rack: Rack, rushed: Rushed) -> Bool {
-  claim result == not holds_its_place(rack, rushed)
+// RUSH and NEXT differ in which racks a batch's may pass. A FEED to a rushed batch is a `:rush`.
+pub type Urgency =
+  | rush  // Pass only the racks that aren't rushed.
+  | next  // Pass the racks of other rushed batches too.
 
-  rack.overtakers < max_overtakers and not rushed.has(rack.load.batch)
+// Whether a rack of this batch may pass the one that's just ahead of it.
+fn may_pass(batch: Name?, ahead: Rack, urgency: Urgency, rushed: Rushed) -> Bool {
+  proved require rushed.has(batch)
+
+  claim result == not holds_its_place(ahead, batch, urgency, rushed)
+
+  if ahead.overtakers >= max_overtakers { return false }
+  match urgency {
+    :rush => not rushed.has(ahead.load.batch)
+    :next => ahead.load.batch != batch
+  }
 }
 
 // Moves the waiting rack at `from` past all the racks that it may pass, and returns its new index.
-pub fn Conveyor.move_up(edit self, from: Size, rushed: Rushed) -> Size {
+pub fn Conveyor.move_up(edit self, from: Size, urgency: Urgency, rushed: Rushed) -> Size {
   proved require @slots.size <= from < @racks.size and rushed.has(@racks[from].load.batch)
 
   claim @has_only_reordered_the_pile(old self)
-  claim has_moved_up(old @racks, @racks, from, result, rushed)
+  claim has_moved_up(old @racks, @racks, from, result, urgency, rushed)
   claim if result == from { identical(self, old self) }
-  claim result >= @slots.size and @is_held_back(result, rushed)
+  claim result >= @slots.size and @is_held_back(result, urgency, rushed)
 
   var place = from
-  while place > @slots.size and can_be_passed(@racks[place - 1], rushed) {
-    invariant place >= @slots.size and has_moved_up(old @racks, @racks, from, place, rushed)
+  while place > @slots.size
+      and may_pass(@racks[place].load.batch, @racks[place - 1], urgency, rushed) {
+    invariant place >= @slots.size
+      and has_moved_up(old @racks, @racks, from, place, urgency, rushed)
 
     spec turn = @turns.size - @racks.size + place
     proof fairness.passing_is_fair(@turns, turn)
@@ -37,17 +51,19 @@ pub fn Conveyor.move_up(edit self, from: Size, rushed: Rushed) -> Size {
 }
 
 // Moves a batch's waiting racks up, frontmost first, and returns the number that gained a place.
-pub fn Conveyor.move_batch_up(edit self, batch: Name, rushed: Rushed) -> Size {
+pub fn Conveyor.move_batch_up(edit self, batch: Name, urgency: Urgency, rushed: Rushed) -> Size {
   proved require rushed.has(batch) and are_names_distinct(@loads())
 
   claim @has_only_reordered_the_pile(old self)
   claim is_permutation(@loads(), old @loads())
-  claim @is_moved_up(batch, rushed, @racks.size)
+  claim @is_moved_up(batch, urgency, rushed)
   claim every i, rack in old @racks {
-    if rack.load.batch != batch and holds_its_place(rack, rushed) { @racks[i] == rack }
+    if rack.load.batch != batch and holds_its_place(rack, batch, urgency, rushed) {
+      @racks[i] == rack
+    }
   }
 
-  claim if (old self).is_moved_up(batch, rushed, @racks.size) {
+  claim if (old self).is_moved_up(batch, urgency, rushed) {
     result == 0 and identical(self, old self)
   }
 
@@ -64,7 +80,7 @@ pub fn Conveyor.move_batch_up(edit self, batch: Name, rushed: Rushed) -> Size {
 
     if @racks[i].load.batch != batch { continue }
     spec before = @loads()
-    place = @move_up(i, rushed)
+    place = @move_up(i, urgency, rushed)
     if place < i { moved += 1 }
     proof keeps_the_others(batch, before, @loads(), i, place)
     proof counts_one_move(batch, old @loads(), before, @loads(), i, place)
@@ -107,8 +123,11 @@ pub spec fn Conveyor.has_only_reordered_the_pile(self, before: Conveyor) -> Bool
     and every quantity: Quantity { @amount(quantity) == before.amount(quantity) }
 }
 
-pub spec fn holds_its_place(rack: Rack, rushed: Rushed) -> Bool {
-  rack.overtakers >= 50 or rushed.has(rack.load.batch)
+// Whether no rack of this batch may pass `rack`.
+pub spec fn holds_its_place(rack: Rack, batch: Name?, urgency: Urgency, rushed: Rushed) -> Bool {
+  rack.overtakers >= 50
+    or rack.load.batch == batch
+    or (urgency is :rush and rushed.has(rack.load.batch))
 }
 
 // Whether the rack at `from` has gone to `to`, past racks that it may pass. Each of those is a
@@ -118,6 +137,7 @@ pub spec fn has_moved_up(
   after: [Rack],
   from: Int,
   to: Int,
+  urgency: Urgency,
   rushed: Rushed,
 ) -> Bool {
   0 <= to <= from < before.size
@@ -127,7 +147,7 @@ pub spec fn has_moved_up(
     and (every i in 0..after.size { to <= i <= from or after[i] == before[i] })
     and every i in to + 1..from + 1 {
       after[i].is_same_but_for_overtakers(before[i - 1])
-        and not holds_its_place(before[i - 1], rushed)
+        and not holds_its_place(before[i - 1], before[from].load.batch, urgency, rushed)
     }
 }
 
@@ -142,14 +162,16 @@ pub spec fn count_moved(batch: Name, before: [Load], after: [Load], end: Int) ->
 
 // Whether the waiting rack at this index is at the front of the pile, or behind one that it can't
 // pass.
-pub spec fn Conveyor.is_held_back(self, index: Int, rushed: Rushed) -> Bool {
-  index == @slots.size or (0 < index <= @racks.size and holds_its_place(@racks[index - 1], rushed))
+pub spec fn Conveyor.is_held_back(self, index: Int, urgency: Urgency, rushed: Rushed) -> Bool {
+  index == @slots.size
+    or (0 < index < @racks.size
+      and holds_its_place(@racks[index - 1], @racks[index].load.batch, urgency, rushed))
 }
 
-// Whether each of the batch's waiting racks before `end` is as far up as it may go.
-pub spec fn Conveyor.is_moved_up(self, batch: Name, rushed: Rushed, end: Int) -> Bool {
-  every i in @slots.size..min(end, @racks.size) {
-    if @racks[i].load.batch == batch { @is_held_back(i, rushed) }
+// Whether each of the batch's waiting racks is as far up as it may go.
+pub spec fn Conveyor.is_moved_up(self, batch: Name, urgency: Urgency, rushed: Rushed) -> Bool {
+  every i in @slots.size..@racks.size {
+    if @racks[i].load.batch == batch { @is_held_back(i, urgency, rushed) }
   }
 }
 

@@ -6,12 +6,6 @@ pub type Rushed { batches: Table<Name, ()> = Table() }
 
 pub fn Rushed.new() -> Rushed { Rushed {} }
 
-pub fn Rushed.only(batch: Name) -> Rushed {
-  var rushed = Rushed()
-  rushed.add(batch)
-  rushed
-}
-
 pub fn Rushed.visit_tables(edit self, edit visitor: Visitor) { @batches.visit(edit visitor) }
 
 // A rack with no batch is never rushed.

@@ -149,9 +149,9 @@ pub fn State.feed(edit self, load: Load) -> Size fails Refusal {
   } else if @rushed.has(load.batch) {
     succeeds
       and @machine.conveyor.slots.size <= result <= old @machine.conveyor.racks.size
-      and @machine.conveyor.is_held_back(result, @rushed)
+      and @machine.conveyor.is_held_back(result, :rush, @rushed)
       and (old @machine.conveyor.racks)[result..].all(
-        rack => not conveyor.holds_its_place(rack, @rushed)
+        rack => not conveyor.holds_its_place(rack, load.batch, :rush, @rushed)
       )
       and @machine.conveyor.loads()
         == (old @machine.conveyor.loads())[..result]
@@ -176,49 +176,53 @@ pub fn State.feed(edit self, load: Load) -> Size fails Refusal {
   racks_ahead = @machine.conveyor.racks.size
   if racks_ahead >= max_unfinished_racks { fail Refusal.pile_full }
   @machine.feed(load)
-  if @rushed.has(load.batch) { @machine.move_up(racks_ahead, @rushed) } else { racks_ahead }
+  if @rushed.has(load.batch) { @machine.move_up(racks_ahead, :rush, @rushed) } else { racks_ahead }
+}
+
+// ## RUSH and NEXT
+// Both make a batch rushed and move its waiting racks up. They differ in the racks that those may
+// pass, in that a batch can only be rushed once, and in that NEXT counts the racks that were held.
+
+// What both have to do. `moved` is none if the command was refused.
+spec fn State.has_rushed(self, batch: Name, moved: Size?, before: State) -> Bool {
+  // Only an unknown batch is refused, and that changes nothing.
+  if not before.knows_batch(batch) { return moved is none and identical(self, before) }
+
+  (was, now) = (before.machine.conveyor.loads(), @machine.conveyor.loads())
+  (every other: Name {
+    @rushed.has(other) == (before.rushed.has(other) or other == batch)
+  })
+    // No rack is lost, and those from outside the batch keep their order.
+    and identical(@archive, before.archive)
+    and is_permutation(now, was)
+    and conveyor.others(batch, now) == conveyor.others(batch, was)
+    // `moved` counts the batch's racks that left their place.
+    and moved is some(count)
+    and count == conveyor.count_moved(batch, was, now, now.size)
 }
 
 // Returns the number of racks that gained a place, or none if the batch is unknown.
 pub fn State.rush(edit self, batch: Name) -> Size? {
-  claim (result is not none) == (old self).knows_batch(batch)
-  claim every other: Name {
-    @rushed.has(other) == ((old @rushed).has(other) or (other == batch and result is not none))
+  claim @has_rushed(batch, result, old self)
+
+  // The first time, each of the batch's waiting racks goes as far as it may. A repeat does nothing.
+  claim if (old @rushed).has(batch) {
+    result == 0 and identical(self, old self)
+  } else {
+    @machine.conveyor.is_moved_up(batch, :rush, @rushed)
   }
-
-  // Repeating a rush changes nothing, and nor does one that's refused.
-  claim if (old @rushed).has(batch) { result == 0 and identical(self, old self) }
-  claim if result is none { identical(self, old self) }
-
-  // No rack is lost, and each of the batch's waiting racks goes as far as it may.
-  claim identical(@archive, old @archive)
-  claim is_permutation(@machine.conveyor.loads(), old @machine.conveyor.loads())
-  claim (old @rushed).has(batch)
-    or @machine.conveyor.is_moved_up(batch, @rushed, @machine.conveyor.racks.size)
 
   // It passes no rack that was already rushed, or that 50 others had overtaken.
   claim every i, rack in old @machine.conveyor.racks {
-    if rack.load.batch != batch and conveyor.holds_its_place(rack, @rushed) {
+    if rack.load.batch != batch and conveyor.holds_its_place(rack, batch, :rush, @rushed) {
       @machine.conveyor.racks[i] == rack
     }
-  }
-
-  // The other racks keep their order, and `moved` counts the batch's racks that left their place.
-  claim conveyor.others(batch, @machine.conveyor.loads())
-    == conveyor.others(batch, old @machine.conveyor.loads())
-  claim if result is some(moved) {
-    moved == conveyor.count_moved(
-      batch,
-      old @machine.conveyor.loads(),
-      @machine.conveyor.loads(),
-      @machine.conveyor.racks.size,
-    )
   }
 
   if not is_known(batch, @machine.conveyor, @archive) { return none }
   if @rushed.has(batch) { return 0 }
   @rushed.add(batch)
-  @machine.move_batch_up(batch, @rushed)
+  @machine.move_batch_up(batch, :rush, @rushed)
 }
 
 // How many of a batch's racks gained a place, and how many still wait behind others.
@@ -227,33 +231,12 @@ pub data Promotion { moved: Size, held: Size }
 // Rushes a batch past the other rushed batches too, though never so far that a rack is starved.
 // Returns none if the batch is unknown.
 pub fn State.put_next(edit self, batch: Name) -> Promotion? {
-  claim (result is not none) == (old self).knows_batch(batch)
-  claim every other: Name {
-    @rushed.has(other) == ((old @rushed).has(other) or (other == batch and result is not none))
-  }
+  claim @has_rushed(batch, result?.moved, old self)
 
-  // No rack is lost, and the batch goes next.
-  claim identical(@archive, old @archive)
-  claim is_permutation(@machine.conveyor.loads(), old @machine.conveyor.loads())
+  // The batch goes next, so sending it again changes nothing.
   claim @machine.conveyor.is_next(batch)
-
-  // So sending it again changes nothing, and nor does one that's refused.
   claim if (old @rushed).has(batch) and (old @machine.conveyor).is_next(batch) {
     result?.moved == 0 and identical(self, old self)
-  }
-
-  claim if result is none { identical(self, old self) }
-
-  // The other racks keep their order, and `moved` counts the batch's racks that left their place.
-  claim conveyor.others(batch, @machine.conveyor.loads())
-    == conveyor.others(batch, old @machine.conveyor.loads())
-  claim if result is some(promotion) {
-    promotion.moved == conveyor.count_moved(
-      batch,
-      old @machine.conveyor.loads(),
-      @machine.conveyor.loads(),
-      @machine.conveyor.racks.size,
-    )
   }
 
   // `held` counts the batch's racks that didn't reach the front.
@@ -267,16 +250,7 @@ pub fn State.put_next(edit self, batch: Name) -> Promotion? {
 
   if not is_known(batch, @machine.conveyor, @archive) { return none }
   if not @rushed.has(batch) { @rushed.add(batch) }
-
-  // Just this once, its racks move up as if no other batch were rushed.
-  moved = @machine.move_batch_up(batch, Rushed.only(batch))
-
-  // So each stops behind a rack of its own batch, or behind one that has reached the limit.
-  prove every i in @machine.conveyor.slots.size + 1..@machine.conveyor.racks.size {
-    (ahead, rack) = (@machine.conveyor.racks[i - 1], @machine.conveyor.racks[i])
-    if rack.load.batch == batch { ahead.load.batch == batch or ahead.overtakers >= 50 }
-  }
-
+  moved = @machine.move_batch_up(batch, :next, @rushed)
   proof conveyor.stops_only_for_earlier_racks(@machine.conveyor)
   Promotion { moved, held: @machine.conveyor.count_behind_others(batch) }
 }
