@@ -185,7 +185,7 @@ pub fn Conveyor.advance(edit self, speed: BeltSpeed, now: Int) -> Record? {
     old @slots.first()?.entered_at == record.entered_at and record.left_at == now
   }
 
-  claim has_moved(old @slots, @slots, speed, result is not none)
+  claim has_advanced(old @slots, @slots, speed, result is not none)
   claim @slots.size + Int(result is not none) == old @slots.size
   claim if (old self).is_on_track(25) {
     @is_on_track(0) and if result is some(record) { record.rack.treatment.is_full() }
@@ -198,7 +198,7 @@ pub fn Conveyor.advance(edit self, speed: BeltSpeed, now: Int) -> Record? {
 }
 
 // Whether each rack in `before` has gone `mm` further, which may have taken the first one out.
-pub spec fn has_moved(before: [Slot], after: [Slot], mm: Int, has_one_left: Bool) -> Bool {
+pub spec fn has_advanced(before: [Slot], after: [Slot], mm: Int, has_one_left: Bool) -> Bool {
   gone = Int(has_one_left)
   has_one_left == (before.size > 0 and before[0].position_mm + mm >= 2350)
     and after.size >= before.size - gone

@@ -167,7 +167,7 @@ pub fn Machine.tick(edit self) -> Record? {
 
   // Each rack that's on the belt moves as far as `pace` said, and only leaves at the tunnel's end.
   claim if (old self).pace() returns pace {
-    conveyor.has_moved(old @conveyor.slots, @conveyor.slots, pace.speed, result is not none)
+    conveyor.has_advanced(old @conveyor.slots, @conveyor.slots, pace.speed, result is not none)
   }
 
   // The next rack goes in whenever the sprays are on and there's room, unless a dump is due. So an

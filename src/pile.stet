@@ -15,7 +15,7 @@ pub type Urgency =
 fn may_pass(batch: Name?, ahead: Rack, urgency: Urgency, rushed: Rushed) -> Bool {
   proved require rushed.has(batch)
 
-  claim result == not holds_its_place(ahead, batch, urgency, rushed)
+  claim result == not must_stay_ahead(ahead, batch, urgency, rushed)
 
   if ahead.overtakers >= max_overtakers { return false }
   match urgency {
@@ -31,7 +31,7 @@ pub fn Conveyor.move_up(edit self, from: Size, urgency: Urgency, rushed: Rushed)
   claim @has_only_reordered_the_pile(old self)
   claim has_moved_up(old @racks, @racks, from, result, urgency, rushed)
   claim if result == from { identical(self, old self) }
-  claim result >= @slots.size and @is_held_back(result, urgency, rushed)
+  claim result >= @slots.size and @is_rack_fully_up(result, urgency, rushed)
 
   var place = from
   while place > @slots.size
@@ -56,14 +56,14 @@ pub fn Conveyor.move_batch_up(edit self, batch: Name, urgency: Urgency, rushed: 
 
   claim @has_only_reordered_the_pile(old self)
   claim is_permutation(@loads(), old @loads())
-  claim @is_moved_up(batch, urgency, rushed)
+  claim @is_batch_fully_up(batch, urgency, rushed)
   claim every i, rack in old @racks {
-    if rack.load.batch != batch and holds_its_place(rack, batch, urgency, rushed) {
+    if rack.load.batch != batch and must_stay_ahead(rack, batch, urgency, rushed) {
       @racks[i] == rack
     }
   }
 
-  claim if (old self).is_moved_up(batch, urgency, rushed) {
+  claim if (old self).is_batch_fully_up(batch, urgency, rushed) {
     result == 0 and identical(self, old self)
   }
 
@@ -90,15 +90,15 @@ pub fn Conveyor.move_batch_up(edit self, batch: Name, urgency: Urgency, rushed: 
 }
 
 // How many of the batch's waiting racks have a waiting rack from outside the batch ahead of them.
-pub fn Conveyor.count_behind_others(self, batch: Name) -> Size {
-  claim result == range_list(@slots.size, @racks.size).count(i => @is_behind_another(batch, i))
-  claim (result == 0) == @is_at_front(batch)
+pub fn Conveyor.count_held(self, batch: Name) -> Size {
+  claim result == range_list(@slots.size, @racks.size).count(i => @is_held(batch, i))
+  claim (result == 0) == @has_no_held_racks(batch)
 
   var count: Size = 0, has_seen_another = false
   for i in @slots.size..@racks.size {
     invariant has_seen_another == any j in @slots.size..i { @racks[j].load.batch != batch }
-    invariant count == range_list(@slots.size, i).count(j => @is_behind_another(batch, j))
-    invariant (count == 0) == every j in @slots.size..i { not @is_behind_another(batch, j) }
+    invariant count == range_list(@slots.size, i).count(j => @is_held(batch, j))
+    invariant (count == 0) == every j in @slots.size..i { not @is_held(batch, j) }
 
     if @racks[i].load.batch != batch {
       has_seen_another = true
@@ -124,7 +124,7 @@ pub spec fn Conveyor.has_only_reordered_the_pile(self, before: Conveyor) -> Bool
 }
 
 // Whether no rack of this batch may pass `rack`.
-pub spec fn holds_its_place(rack: Rack, batch: Name?, urgency: Urgency, rushed: Rushed) -> Bool {
+pub spec fn must_stay_ahead(rack: Rack, batch: Name?, urgency: Urgency, rushed: Rushed) -> Bool {
   rack.overtakers >= 50
     or rack.load.batch == batch
     or (urgency is :rush and rushed.has(rack.load.batch))
@@ -147,10 +147,11 @@ pub spec fn has_moved_up(
     and (every i in 0..after.size { to <= i <= from or after[i] == before[i] })
     and every i in to + 1..from + 1 {
       after[i].is_same_but_for_overtakers(before[i - 1])
-        and not holds_its_place(before[i - 1], before[from].load.batch, urgency, rushed)
+        and not must_stay_ahead(before[i - 1], before[from].load.batch, urgency, rushed)
     }
 }
 
+// The racks from outside the batch, in order.
 pub spec fn others(batch: Name, loads: [Load]) -> [Load] {
   loads.filter(load => load.batch != batch)
 }
@@ -160,24 +161,30 @@ pub spec fn count_moved(batch: Name, before: [Load], after: [Load], end: Int) ->
   range_list(0, end).count(i => before.get(i)?.batch == batch and after.get(i) != before.get(i))
 }
 
-// Whether the waiting rack at this index is at the front of the pile, or behind one that it can't
-// pass.
-pub spec fn Conveyor.is_held_back(self, index: Int, urgency: Urgency, rushed: Rushed) -> Bool {
+// Whether the waiting rack at this index is as far up as it may go, which is at the front of the
+// pile or behind one that it can't pass.
+pub spec fn Conveyor.is_rack_fully_up(self, index: Int, urgency: Urgency, rushed: Rushed) -> Bool {
   index == @slots.size
     or (0 < index < @racks.size
-      and holds_its_place(@racks[index - 1], @racks[index].load.batch, urgency, rushed))
+      and must_stay_ahead(@racks[index - 1], @racks[index].load.batch, urgency, rushed))
 }
 
 // Whether each of the batch's waiting racks is as far up as it may go.
-pub spec fn Conveyor.is_moved_up(self, batch: Name, urgency: Urgency, rushed: Rushed) -> Bool {
+pub spec fn Conveyor.is_batch_fully_up(
+  self,
+  batch: Name,
+  urgency: Urgency,
+  rushed: Rushed,
+) -> Bool {
   every i in @slots.size..@racks.size {
-    if @racks[i].load.batch == batch { @is_held_back(i, urgency, rushed) }
+    if @racks[i].load.batch == batch { @is_rack_fully_up(i, urgency, rushed) }
   }
 }
 
-// Whether the batch's waiting racks are at the front of the pile. The only other rack that one may
-// be just behind is one that was fed before it, and that 50 others have overtaken already.
-pub spec fn Conveyor.is_next(self, batch: Name) -> Bool {
+// Whether only the limit keeps any of the batch's waiting racks from the front of the pile. The
+// only other rack that one may be just behind was fed before it, and has been overtaken by 50
+// already.
+pub spec fn Conveyor.is_stopped_only_by_limit(self, batch: Name) -> Bool {
   every i in @slots.size + 1..@racks.size {
     (ahead, rack) = (@racks[i - 1], @racks[i])
     if rack.load.batch == batch {
@@ -186,14 +193,16 @@ pub spec fn Conveyor.is_next(self, batch: Name) -> Bool {
   }
 }
 
-pub spec fn Conveyor.is_behind_another(self, batch: Name, index: Int) -> Bool {
+// Whether NEXT's reply counts this rack as held, for being behind a waiting rack of no batch or of
+// another.
+pub spec fn Conveyor.is_held(self, batch: Name, index: Int) -> Bool {
   0 <= index < @racks.size
     and @racks[index].load.batch == batch
     and any ahead in @slots.size..index { @racks[ahead].load.batch != batch }
 }
 
 // Whether no waiting rack from outside the batch is ahead of one of its racks.
-pub spec fn Conveyor.is_at_front(self, batch: Name) -> Bool {
+pub spec fn Conveyor.has_no_held_racks(self, batch: Name) -> Bool {
   every first in @slots.size..@racks.size {
     every second in first + 1..@racks.size {
       @racks[first].load.batch == batch or @racks[second].load.batch != batch

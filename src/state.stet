@@ -149,9 +149,9 @@ pub fn State.feed(edit self, load: Load) -> Size fails Refusal {
   } else if @rushed.has(load.batch) {
     succeeds
       and @machine.conveyor.slots.size <= result <= old @machine.conveyor.racks.size
-      and @machine.conveyor.is_held_back(result, :rush, @rushed)
+      and @machine.conveyor.is_rack_fully_up(result, :rush, @rushed)
       and (old @machine.conveyor.racks)[result..].all(
-        rack => not conveyor.holds_its_place(rack, load.batch, :rush, @rushed)
+        rack => not conveyor.must_stay_ahead(rack, load.batch, :rush, @rushed)
       )
       and @machine.conveyor.loads()
         == (old @machine.conveyor.loads())[..result]
@@ -209,12 +209,12 @@ pub fn State.rush(edit self, batch: Name) -> Size? {
   claim if (old @rushed).has(batch) {
     result == 0 and identical(self, old self)
   } else {
-    @machine.conveyor.is_moved_up(batch, :rush, @rushed)
+    @machine.conveyor.is_batch_fully_up(batch, :rush, @rushed)
   }
 
   // It passes no rack that was already rushed, or that 50 others had overtaken.
   claim every i, rack in old @machine.conveyor.racks {
-    if rack.load.batch != batch and conveyor.holds_its_place(rack, batch, :rush, @rushed) {
+    if rack.load.batch != batch and conveyor.must_stay_ahead(rack, batch, :rush, @rushed) {
       @machine.conveyor.racks[i] == rack
     }
   }
@@ -233,26 +233,26 @@ pub data Promotion { moved: Size, held: Size }
 pub fn State.put_next(edit self, batch: Name) -> Promotion? {
   claim @has_rushed(batch, result?.moved, old self)
 
-  // The batch goes next, so sending it again changes nothing.
-  claim @machine.conveyor.is_next(batch)
-  claim if (old @rushed).has(batch) and (old @machine.conveyor).is_next(batch) {
+  // The batch goes to the front as far as the limit allows, so sending it again changes nothing.
+  claim @machine.conveyor.is_stopped_only_by_limit(batch)
+  claim if (old @rushed).has(batch) and (old @machine.conveyor).is_stopped_only_by_limit(batch) {
     result?.moved == 0 and identical(self, old self)
   }
 
   // `held` counts the batch's racks that didn't reach the front.
   claim if result is some(promotion) {
     promotion.held == range_list(@machine.conveyor.slots.size, @machine.conveyor.racks.size)
-      .count(i => @machine.conveyor.is_behind_another(batch, i))
+      .count(i => @machine.conveyor.is_held(batch, i))
   }
 
   // A kitchen that's told of no held racks never waits for another batch's to go in first.
-  claim if result?.held == 0 { @machine.conveyor.is_at_front(batch) }
+  claim if result?.held == 0 { @machine.conveyor.has_no_held_racks(batch) }
 
   if not is_known(batch, @machine.conveyor, @archive) { return none }
   if not @rushed.has(batch) { @rushed.add(batch) }
   moved = @machine.move_batch_up(batch, :next, @rushed)
   proof conveyor.stops_only_for_earlier_racks(@machine.conveyor)
-  Promotion { moved, held: @machine.conveyor.count_behind_others(batch) }
+  Promotion { moved, held: @machine.conveyor.count_held(batch) }
 }
 
 pub fn State.handle(edit self, event: Event) {
