@@ -1,3 +1,4 @@
+import ./helpers { run_for }
 import ./rack { Celsius, Name, Plates, SoilGrams }
 import ./record { Verdict }
 import ./water { Water, degree }
@@ -14,21 +15,12 @@ fn Machine.feed_racks(
   }
 }
 
-fn Machine.run(edit self, seconds: Int) -> List<Record> {
-  var records = List<Record>()
-  for _ in 0..seconds {
-    if @tick() is some(record) { records.push(record) }
-  }
-
-  records
-}
-
 fn Machine.run_until_clear(edit self) -> List<Record> {
   var records = List<Record>()
   deadline = @now + 3600 + 600 * @conveyor.racks.size
   while not @conveyor.racks.is_empty() {
     expect @now < deadline
-    records.append(@run(1))
+    records.append(run_for(edit self, 1))
   }
 
   records
@@ -37,7 +29,7 @@ fn Machine.run_until_clear(edit self) -> List<Record> {
 test "cold plates take heat from the tanks, and come out hot" {
   var machine = Machine()
   machine.feed_racks(5)
-  records = machine.run(150)
+  records = run_for(edit machine, 150)
   expect machine.tanks.wash.water.temperature() is some(wash) and wash < 65 * degree
   expect records[0].rack.temperature() > 71 * degree
 }
@@ -69,7 +61,7 @@ test "light, warm racks go through at top speed, with just the full treatment" {
 test "cold plates slow the belt for heat" {
   var machine = Machine()
   machine.feed_racks(20, soil_grams: 5, celsius: 5)
-  _ = machine.run(200)
+  _ = run_for(edit machine, 200)
   expect machine.pace() is Pace { speed: 8..=20, limit: some(:heat) }
   expect machine.run_until_clear().all(record => record.verdict is :clean)
 }
@@ -77,7 +69,7 @@ test "cold plates slow the belt for heat" {
 test "greasy plates slow the belt for soil, and get more detergent" {
   var machine = Machine()
   machine.feed_racks(20, plates: 6, soil_grams: 70, celsius: 40)
-  _ = machine.run(200)
+  _ = run_for(edit machine, 200)
   expect machine.pace() is Pace { speed: 8..=20, limit: some(:soil) }
   expect machine.tanks.wash.water.detergent_ppm() is some(ppm) and ppm > 2000
   expect machine.run_until_clear().all(record => record.verdict is :clean)
@@ -92,11 +84,11 @@ test "a plate that's still dirty after the full treatment isn't marked clean" {
 test "an exit that's blocked at any second only delays the racks" {
   var machine = Machine()
   machine.feed_racks(6)
-  var records = machine.run(each(0..130))
+  var records = run_for(edit machine, each(0..130))
 
   machine.handle(:exit_blocked)
   before = copy machine.conveyor
-  expect machine.run(300).is_empty()
+  expect run_for(edit machine, 300).is_empty()
   expect machine.conveyor.racks == before.racks and machine.conveyor.slots == before.slots
 
   machine.handle(:exit_cleared)
@@ -109,13 +101,13 @@ test "stale water is kept through a rush, and dumped after a quiet minute" {
   var machine = Machine()
   machine.feed_racks(20, soil_grams: 40)
   _ = machine.run_until_clear()
-  _ = machine.run(59)
+  _ = run_for(edit machine, 59)
   expect machine.tanks.wash.dumps == 0 and dumping.is_stale(machine.tanks.wash)
 
-  _ = machine.run(1)
+  _ = run_for(edit machine, 1)
   expect machine.tanks.wash.is_draining
 
-  _ = machine.run(600)
+  _ = run_for(edit machine, 600)
   expect machine.tanks.all().map(tank => tank.dumps) == [0, 1, 0, 0]
   expect machine.tanks.wash.water.soil == 0 and machine.tanks.wash.water.detergent_ppm() == 1500
   expect controller.pace(machine.tanks) == Pace { speed: 25 }
@@ -124,10 +116,10 @@ test "stale water is kept through a rush, and dumped after a quiet minute" {
 test "spent water is dumped in a rush, once the tunnel has emptied" {
   var machine = Machine()
   machine.feed_racks(12, soil_grams: 400)
-  while not machine.dump_plan.is_due { _ = machine.run(1) }
+  while not machine.dump_plan.is_due { _ = run_for(edit machine, 1) }
 
   waiting = machine.conveyor.pile_size()
-  while not machine.tanks.wash.is_draining { _ = machine.run(1) }
+  while not machine.tanks.wash.is_draining { _ = run_for(edit machine, 1) }
 
   expect machine.conveyor.slots.is_empty() and machine.conveyor.pile_size() == waiting > 0
   expect machine.pace() == controller.stopped_by(:dump)
@@ -155,11 +147,11 @@ test "any tank that's over its limit is dumped before a rack goes in, once there
   var machine = machine_with_soil(zone, limit)
   machine.handle(:water_off)
   machine.feed_racks(1)
-  _ = machine.run(300)
+  _ = run_for(edit machine, 300)
   expect machine.dumps() == [0, 0, 0, 0] and machine.conveyor.slots.is_empty()
 
   machine.handle(:water_on)
-  _ = machine.run(1)
+  _ = run_for(edit machine, 1)
   expect machine.dumps() == only(zone) and machine.conveyor.slots.is_empty()
   expect machine.run_until_clear().map(record => record.verdict) == [:clean]
 }
@@ -167,13 +159,13 @@ test "any tank that's over its limit is dumped before a rack goes in, once there
 test "any tank that's over half of its limit is dumped after a quiet minute" {
   (zone, half) = each((Zone.prewash, 10_000), (Zone.wash, 2500), (Zone.power_rinse, 250))
   var machine = machine_with_soil(zone, half)
-  _ = machine.run(59)
+  _ = run_for(edit machine, 59)
   expect machine.dumps() == [0, 0, 0, 0]
 
-  _ = machine.run(1)
+  _ = run_for(edit machine, 1)
   expect machine.dumps() == only(zone)
 
-  _ = machine.run(600)
+  _ = run_for(edit machine, 600)
   expect machine.dumps() == only(zone) and machine.tanks.contents().soil == 0
 }
 
@@ -181,7 +173,7 @@ test "without fresh water the belt stops, and its racks are finished when the wa
   var machine = Machine()
   machine.feed_racks(8)
   machine.handle(:water_off)
-  var records = machine.run(3600)
+  var records = run_for(edit machine, 3600)
   expect records.size == 1 and machine.pace() == controller.stopped_by(:low_water)
 
   machine.handle(:water_on)
@@ -192,7 +184,7 @@ test "without fresh water the belt stops, and its racks are finished when the wa
 test "a dumped tank refills and is dosed even while the exit is blocked" {
   var machine = machine_with_soil(:wash, 5000)
   machine.handle(:exit_blocked)
-  _ = machine.run(600)
+  _ = run_for(edit machine, 600)
   expect machine.dumps() == only(:wash)
   expect machine.tanks.wash.water == Water { ..water.fresh(60_000, 66 * degree), detergent: 90_000 }
 }
@@ -200,27 +192,27 @@ test "a dumped tank refills and is dosed even while the exit is blocked" {
 test "a tank that can't refill after a dump stays unheated" {
   var machine = Machine()
   machine.feed_racks(20)
-  while not machine.tanks.wash.is_draining { _ = machine.run(1) }
+  while not machine.tanks.wash.is_draining { _ = run_for(edit machine, 1) }
 
   machine.handle(:water_off)
-  _ = machine.run(3600)
+  _ = run_for(edit machine, 3600)
   expect machine.tanks.wash.water.ml == 0 and not machine.tanks.wash.is_heating
 }
 
 test "once a dump has drained its tanks, a belt that waits for water says so" {
   var machine = Machine()
   machine.feed_racks(12, soil_grams: 400)
-  while not machine.tanks.wash.is_draining { _ = machine.run(1) }
+  while not machine.tanks.wash.is_draining { _ = run_for(edit machine, 1) }
 
   machine.handle(:water_off)
   while machine.tanks.wash.is_draining {
     expect machine.pace() == controller.stopped_by(:dump)
-    _ = machine.run(1)
+    _ = run_for(edit machine, 1)
   }
 
   for _ in 0..60 {
     expect machine.pace() == controller.stopped_by(:low_water)
-    _ = machine.run(1)
+    _ = run_for(edit machine, 1)
   }
 
   machine.handle(:water_on)
@@ -241,7 +233,7 @@ test "racks that are run out are only clean if their treatment was already compl
   )
   var machine = Machine()
   machine.feed_racks(1, plates: 6, soil_grams: 10, celsius: 30)
-  _ = machine.run(seconds)
+  _ = run_for(edit machine, seconds)
   machine.handle(:run_out)
   expect machine.run_until_clear().map(record => record.verdict) == [verdict]
 }
@@ -249,10 +241,10 @@ test "racks that are run out are only clean if their treatment was already compl
 test "a run-out waits for a blocked exit, and leaves the pile to be washed" {
   var machine = Machine()
   machine.feed_racks(4)
-  _ = machine.run(30)
+  _ = run_for(edit machine, 30)
   machine.handle(:exit_blocked)
   machine.handle(:run_out)
-  expect machine.run(300).is_empty()
+  expect run_for(edit machine, 300).is_empty()
 
   machine.handle(:exit_cleared)
   are_clean = machine.run_until_clear().map(record => record.verdict is :clean)
@@ -270,7 +262,7 @@ fn Machine.feed_rushed(edit self, name: Name) -> Size {
 test "a rushed rack goes to the front of the pile, whatever is holding the belt" {
   var machine = Machine()
   machine.feed_racks(5)
-  _ = machine.run(30)
+  _ = run_for(edit machine, 30)
   machine.handle(each(Event.all))
   belt = copy machine.conveyor.slots
   expect machine.feed_rushed("x1") == 2 and machine.feed_rushed("x2") == 3
@@ -287,10 +279,10 @@ test "a rushed rack goes to the front of the pile, whatever is holding the belt"
 test "a rushed rack waits for a dump that's due" {
   var machine = Machine()
   machine.feed_racks(12, soil_grams: 400)
-  while not machine.dump_plan.is_due { _ = machine.run(1) }
+  while not machine.dump_plan.is_due { _ = run_for(edit machine, 1) }
 
   expect machine.feed_rushed("x1") == machine.conveyor.slots.size
-  while not machine.tanks.wash.is_draining { _ = machine.run(1) }
+  while not machine.tanks.wash.is_draining { _ = run_for(edit machine, 1) }
 
   expect machine.conveyor.slots.is_empty() and machine.conveyor.find("x1") == 0
   expect machine.feed_rushed("x2") == 1
@@ -301,7 +293,7 @@ test "a rack is passed 50 times in all, even by racks that have since come out" 
   machine.feed_racks(1)
   for i in 0..50 {
     expect machine.feed_rushed("x{i}") == machine.conveyor.racks.size - 2
-    while machine.conveyor.pile_size() > 1 { _ = machine.run(1) }
+    while machine.conveyor.pile_size() > 1 { _ = run_for(edit machine, 1) }
   }
 
   expect machine.feed_rushed("x50") == machine.conveyor.racks.size - 1

@@ -3,6 +3,7 @@ import tasks
 import server/scenarios { checkpoint, close, send_sigterm, wait, write_bytes }
 import ./conveyor { Urgency }
 import ./estimate
+import ./helpers { number, run_for }
 import ./machine { Event, Machine }
 import ./rack { Celsius, Load, Name, Plates, SoilGrams }
 import ./record { Record }
@@ -17,12 +18,6 @@ fn with_server(scenario: fn()) {
 // Sends a line on the named connection, which stays open, and returns the reply.
 fn ask(line: Str, connection: Str = "kitchen") -> Text {
   copy write_bytes(connection, "{line}\n", 1s).bytes().utf8_lossy().trim_suffix("\n")
-}
-
-// Returns the number that follows `key=` in a reply.
-fn number(reply: Str, key: Str) -> Int {
-  value = reply.words().filter_map(word => word.strip_prefix("{key}=")?.to_int()).first()
-  value else panic("no {key} in {reply}")
 }
 
 test "the machine's clock runs at the speed that was asked for" with scenarios {
@@ -232,9 +227,7 @@ type Twin {
 }
 
 fn Twin.run_until(edit self, now: Int) {
-  while @machine.now < now {
-    if @machine.tick() is some(record) { @records.push(record) }
-  }
+  @records.append(run_for(edit @machine, now - @machine.now))
 }
 
 fn Twin.rack_reply(self, name: Str) -> Text {

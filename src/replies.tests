@@ -1,3 +1,4 @@
+import ./helpers { run_for }
 import ./rack { Load, Plates, Rack, SoilGrams }
 import ./tank { Zone }
 import ./water { Water }
@@ -8,52 +9,49 @@ fn machine_with_rack(plates: Plates = 6, soil_grams: SoilGrams = 10) -> Machine 
   machine
 }
 
-fn Machine.run(edit self, seconds: Int) -> Record? {
-  var last: Record? = none
-  for _ in 0..seconds { last = @tick() else last }
-  last
+fn reply_for(records: [Record]) -> Text {
+  [record] = records else panic("one rack came out")
+  whereabouts(:finished(record))
 }
-
-fn reply_for(record: Record?) -> Text { whereabouts(:finished(record else panic("it came out"))) }
 
 test "a record gives the rack's own times and temperatures" {
   var machine = Machine()
-  _ = machine.run(3)
+  _ = run_for(edit machine, 3)
   machine.handle(:exit_blocked)
   machine.feed(Load { name: "a", plates: 6, soil_grams: 10, celsius: 30 })
-  _ = machine.run(4)
+  _ = run_for(edit machine, 4)
   machine.handle(:exit_cleared)
-  expect reply_for(machine.run(94))
+  expect reply_for(run_for(edit machine, 94))
     == "OK state=finished verdict=clean fed_at=3 entered_at=7 left_at=101 wash_s=40 rinse_s=10"
       + " rinse_c=86.0 plates_c=82.0 soil_mg=7 detergent_mg=0"
 }
 
 test "a rack that's run out of the wash has had no rinse" {
   var machine = machine_with_rack()
-  _ = machine.run(30)
+  _ = run_for(edit machine, 30)
   machine.handle(:run_out)
   expect status(machine).contains(" belt_mm_s=25 limited_by=none sprays=off ")
-  expect reply_for(machine.run(64))
+  expect reply_for(run_for(edit machine, 64))
     == "OK state=finished verdict=rewash reason=short_wash fed_at=0 entered_at=0 left_at=94"
       + " wash_s=6 rinse_s=0 rinse_c=none plates_c=58.6 soil_mg=2817 detergent_mg=225"
 }
 
 test "plates keep the temperature of their last spray through a stop and a run-out" {
   var machine = machine_with_rack()
-  _ = machine.run(70)
+  _ = run_for(edit machine, 70)
   expect machine.conveyor.slots[0].zone() is :power_rinse
   sprayed = machine.conveyor.racks[0].temperature()
 
   machine.handle(:exit_blocked)
-  _ = machine.run(3600)
+  _ = run_for(edit machine, 3600)
   machine.handle(:run_out)
   machine.handle(:exit_cleared)
-  expect reply_for(machine.run(60)).contains(" plates_c={celsius(sprayed)} ")
+  expect reply_for(run_for(edit machine, 60)).contains(" plates_c={celsius(sprayed)} ")
 }
 
 test "a rack that's still dirty says so" {
   var machine = machine_with_rack(plates: 1, soil_grams: 100)
-  expect reply_for(machine.run(200))
+  expect reply_for(run_for(edit machine, 200))
     .starts_with("OK state=finished verdict=rewash reason=still_soiled ")
 }
 
@@ -68,7 +66,7 @@ test "one cold second of rinse is what the record shows" {
     rack.spray(if second < 40 { Zone.wash } else { Zone.final_rinse }, edit spray)
   }
 
-  reply = reply_for(Record(rack, 0, 94))
+  reply = reply_for([Record(rack, 0, 94)])
   expect reply.starts_with("OK state=finished verdict=rewash reason=cold_rinse ")
   expect reply.contains(" wash_s=40 rinse_s=10 rinse_c=81.9 ")
 }
@@ -81,7 +79,7 @@ test "the water and detergent that were used are those that came in" {
     == "OK now=0 pile=1 on_belt=0 belt_mm_s=25 limited_by=none sprays=on supply=on"
       + " water_used_ml=160000 detergent_used_mg=90000"
 
-  _ = machine.run(100)
+  _ = run_for(edit machine, 100)
   expect status(machine).contains(" water_used_ml=162150 detergent_used_mg=93204")
 }
 

@@ -1,4 +1,5 @@
 // Requests and their replies at exact seconds, on a machine whose clock the test moves by hand.
+import ./helpers { number }
 import ./rack { Load }
 
 with Shared = state.new()
@@ -18,10 +19,7 @@ fn feed_batch(batch: Str, count: Int, values: Str = "18 40 10") {
   }
 }
 
-fn left_at(rack: Str) -> Int {
-  second = ask("RACK {rack}").words().filter_map(word => word.strip_prefix("left_at=")?.to_int())
-  second.first() else panic("{rack} hasn't come out")
-}
+fn left_at(rack: Str) -> Int { number(ask("RACK {rack}"), "left_at") }
 
 test "a rushed dessert comes out before the mains, when its estimate said" {
   _ = ask("EXIT BLOCKED")
