@@ -1,31 +1,12 @@
 // Washes the largest pile that the built server takes, while a hundred clients poll it. Then it
 // rushes a batch through another, and sends each of its two batches next. On a new server, it
 // fills the pile behind one rack that holds a batch back.
-import exec
 import net
-import settings
-import streams
 import tasks
-import unix
+import ./server { connect, with_server }
 
 const max_racks = 1000
-
-type Client { socket: net.Conn, lines: streams.LineReader = streams.LineReader.new(1000) }
-
-fn connect(port: net.Port) -> Client { Client { socket: net.connect("127.0.0.1", port) } }
-
-// Sends a line, and returns the reply's first line, which has to begin with `expected`.
-fn Client.ask(edit self, line: Str, expected: Str) -> Text {
-  @socket.add("{line}\n".bytes)
-  @reply_to(line, expected)
-}
-
-fn Client.reply_to(edit self, line: Str, expected: Str) -> Text {
-  if not @socket.next_line(edit @lines) { panic("no reply to {line}") }
-  reply = @lines.line().utf8_lossy()
-  if not reply.starts_with(expected) { panic("the reply to {line} was {reply}") }
-  reply
-}
+const full_speed: List<Text> = ["--speed", "1000"]
 
 fn number(reply: Str, key: Str) -> Int {
   value = reply.words().filter_map(word => word.strip_prefix("{key}=")?.to_int()).first()
@@ -39,7 +20,7 @@ fn longest_name(i: Int) -> Text { i.zero_pad(64) }
 fn clear_exit_after_estimates(port: net.Port, request: Str, racks: Int) {
   estimates = 400  // Few enough that the server reads them all at once.
   var kitchen = connect(port), watcher = connect(port)
-  kitchen.socket.add("EXIT BLOCKED\n{"{request}\n".repeat(estimates)}EXIT CLEAR\n".bytes)
+  kitchen.send("EXIT BLOCKED\n{"{request}\n".repeat(estimates)}EXIT CLEAR")
   _ = kitchen.reply_to("EXIT BLOCKED", "OK")
   if not watcher.ask("STATUS", "OK now=").contains(" limited_by=exit_blocked ") {
     panic("a reply waited for the estimates that were sent after it")
@@ -129,28 +110,11 @@ fn hold_back_largest_pile(port: net.Port) {
   _ = kitchen.ask("FEED {last} 20 20 20 {longest_name(1)}", "ERR name_conflict")
 }
 
-fn with_server<E>(port: net.Port, work: fn() fails E) {
-  program = Env.get("PROGRAM") else panic("PROGRAM isn't set")
-  command = exec.any_program(program, ["--listen", "127.0.0.1:{port}", "--speed", "1000"])
-  :started(server) = exec.start(command, exec.Start { output: :pipe, error: :inherit })
-    else panic("the server didn't start")
-  if Exec.stream(server, :output)?.next() is none { panic("the server didn't start") }
-
-  work()
-
-  // On Windows, :term is a kill.
-  stopped = exec.stop(server, :term, 10s)
-  if stopped is not :exited(0) and Process.system() is not :windows {
-    panic("the server didn't stop cleanly")
-  }
-}
-
 fn main() {
-  port = settings.port("PORT") else panic("PORT isn't set")
-  with_server(port, () => {
+  with_server(full_speed, max_files: none, port => {
     wash_largest_pile(port)
     rush_through_largest_pile(port)
   })
 
-  with_server(port, () => hold_back_largest_pile(port))
+  with_server(full_speed, max_files: none, port => hold_back_largest_pile(port))
 }
