@@ -26,6 +26,8 @@ fn Machine.run_until_clear(edit self) -> List<Record> {
   records
 }
 
+// ## Washing
+
 test "cold plates take heat from the tanks, and come out hot" {
   var machine = Machine()
   machine.feed_racks(5)
@@ -81,6 +83,8 @@ test "a plate that's still dirty after the full treatment isn't marked clean" {
   expect machine.run_until_clear().map(record => record.verdict) == [:still_soiled]
 }
 
+// ## Stops and run-outs
+
 test "an exit that's blocked at any second only delays the racks" {
   var machine = Machine()
   machine.feed_racks(6)
@@ -96,6 +100,62 @@ test "an exit that's blocked at any second only delays the racks" {
   expect records.map(record => record.rack.load.name) == List.filled_by(6, i => "r0-{i}")
   expect records.all(record => record.verdict is :clean)
 }
+
+test "without fresh water the belt stops, and its racks are finished when the water is back" {
+  var machine = Machine()
+  machine.feed_racks(8)
+  machine.handle(:water_off)
+  var records = run_for(edit machine, 3600)
+  expect records.size == 1 and machine.pace() == controller.stopped_by(:low_water)
+
+  machine.handle(:water_on)
+  records.append(machine.run_until_clear())
+  expect records.count(record => record.verdict is :clean) == 8
+}
+
+test "racks that are run out are only clean if their treatment was already complete" {
+  (seconds, verdict) = each(
+    (63, Verdict.undertreated(:short_wash)),
+    (64, Verdict.undertreated(:short_rinse)),
+    (93, Verdict.undertreated(:short_rinse)),
+  )
+  var machine = Machine()
+  machine.feed_racks(1, plates: 6, soil_grams: 10, celsius: 30)
+  _ = run_for(edit machine, seconds)
+  machine.handle(:run_out)
+  expect machine.run_until_clear().map(record => record.verdict) == [verdict]
+}
+
+test "a run-out waits for a blocked exit, and leaves the pile to be washed" {
+  var machine = Machine()
+  machine.feed_racks(4)
+  _ = run_for(edit machine, 30)
+  machine.handle(:exit_blocked)
+  machine.handle(:run_out)
+  expect run_for(edit machine, 300).is_empty()
+
+  machine.handle(:exit_cleared)
+  are_clean = machine.run_until_clear().map(record => record.verdict is :clean)
+  expect are_clean == [false, false, true, true]
+}
+
+// ## Dumps
+
+// A machine in which just this tank is dirty, with a little over `ppm` of soil.
+fn machine_with_soil(zone: Zone, ppm: Int) -> Machine {
+  var tanks = Machine().tanks, meters = Meters {}
+  while tanks.all()[Int(zone)].water.soil_ppm() is some(reading) and reading <= ppm {
+    var rack = Rack(Load { name: "dirt", plates: 1, soil_grams: ppm / 40, celsius: 60 }, 0, 0)
+    tanks.spray(zone, edit rack)
+    tanks.tick(has_supply: true, edit meters)
+  }
+
+  Machine { tanks, meters: Meters { came_in: tanks.contents() } }
+}
+
+fn Machine.dumps(self) -> List<Int> { @tanks.all().map(tank => tank.dumps) }
+
+fn only(zone: Zone) -> List<Int> { Zone.all.map(other => Int(other == zone)) }
 
 test "stale water is kept through a rush, and dumped after a quiet minute" {
   var machine = Machine()
@@ -126,22 +186,6 @@ test "spent water is dumped in a rush, once the tunnel has emptied" {
   expect machine.run_until_clear().count(record => record.verdict is :clean) == waiting
 }
 
-// A machine in which just this tank is dirty, with a little over `ppm` of soil.
-fn machine_with_soil(zone: Zone, ppm: Int) -> Machine {
-  var tanks = Machine().tanks, meters = Meters {}
-  while tanks.all()[Int(zone)].water.soil_ppm() is some(reading) and reading <= ppm {
-    var rack = Rack(Load { name: "dirt", plates: 1, soil_grams: ppm / 40, celsius: 60 }, 0, 0)
-    tanks.spray(zone, edit rack)
-    tanks.tick(has_supply: true, edit meters)
-  }
-
-  Machine { tanks, meters: Meters { came_in: tanks.contents() } }
-}
-
-fn Machine.dumps(self) -> List<Int> { @tanks.all().map(tank => tank.dumps) }
-
-fn only(zone: Zone) -> List<Int> { Zone.all.map(other => Int(other == zone)) }
-
 test "any tank that's over its limit is dumped before a rack goes in, once there's water" {
   (zone, limit) = each((Zone.prewash, 20_000), (Zone.wash, 5000), (Zone.power_rinse, 500))
   var machine = machine_with_soil(zone, limit)
@@ -167,18 +211,6 @@ test "any tank that's over half of its limit is dumped after a quiet minute" {
 
   _ = run_for(edit machine, 600)
   expect machine.dumps() == only(zone) and machine.tanks.contents().soil == 0
-}
-
-test "without fresh water the belt stops, and its racks are finished when the water is back" {
-  var machine = Machine()
-  machine.feed_racks(8)
-  machine.handle(:water_off)
-  var records = run_for(edit machine, 3600)
-  expect records.size == 1 and machine.pace() == controller.stopped_by(:low_water)
-
-  machine.handle(:water_on)
-  records.append(machine.run_until_clear())
-  expect records.count(record => record.verdict is :clean) == 8
 }
 
 test "a dumped tank refills and is dosed even while the exit is blocked" {
@@ -225,31 +257,7 @@ test "an empty belt doesn't say that it's running when a dump is about to begin"
   expect machine.pace() == controller.stopped_by(:dump)
 }
 
-test "racks that are run out are only clean if their treatment was already complete" {
-  (seconds, verdict) = each(
-    (63, Verdict.undertreated(:short_wash)),
-    (64, Verdict.undertreated(:short_rinse)),
-    (93, Verdict.undertreated(:short_rinse)),
-  )
-  var machine = Machine()
-  machine.feed_racks(1, plates: 6, soil_grams: 10, celsius: 30)
-  _ = run_for(edit machine, seconds)
-  machine.handle(:run_out)
-  expect machine.run_until_clear().map(record => record.verdict) == [verdict]
-}
-
-test "a run-out waits for a blocked exit, and leaves the pile to be washed" {
-  var machine = Machine()
-  machine.feed_racks(4)
-  _ = run_for(edit machine, 30)
-  machine.handle(:exit_blocked)
-  machine.handle(:run_out)
-  expect run_for(edit machine, 300).is_empty()
-
-  machine.handle(:exit_cleared)
-  are_clean = machine.run_until_clear().map(record => record.verdict is :clean)
-  expect are_clean == [false, false, true, true]
-}
+// ## Moving up
 
 // Feeds a rack to a rushed batch, and returns the number of racks that are then ahead of it.
 fn Machine.feed_rushed(edit self, name: Name) -> Size {

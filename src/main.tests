@@ -20,6 +20,8 @@ fn ask(line: Str, connection: Str = "kitchen") -> Text {
   copy write_bytes(connection, "{line}\n", 1s).bytes().utf8_lossy().trim_suffix("\n")
 }
 
+// ## Starting, stopping and the clock
+
 test "the machine's clock runs at the speed that was asked for" with scenarios {
   with_server(() => {
     before = number(ask("STATUS"), "now")
@@ -56,6 +58,85 @@ test "a server that can't have its address says so by its exit code" with scenar
   })
 }
 
+test "a shutdown doesn't wait for an idle client" with scenarios {
+  with_server(() => {
+    expect ask("TANKS").starts_with("OK 4")
+    since = checkpoint()
+    send_sigterm()
+    expect since.exit_codes() == [0]
+    elapsed_ms = checkpoint().at - since.at
+    expect elapsed_ms < 1000
+  })
+}
+
+// ## Lines and connections
+
+test "a line that isn't a command closes the connection" with scenarios {
+  with_server(() => {
+    line = each(
+      "",
+      "tanks",
+      "TANKS now",
+      "x".repeat(300),
+      "RUSH",
+      "BATCH x y",
+      "FEED b 18 40 10 x!",
+      "NEXT",
+      "NEXT x y",
+      "NEXT x!",
+    )
+    reply = write_bytes("kitchen", "{line}\nTANKS\n", 1s)
+    expect reply.bytes() == "ERR bad_command\n"
+    expect reply.is_closed()
+  })
+}
+
+test "nothing after a bad line is carried out, and nor is a line with no newline" with scenarios {
+  with_server(() => {
+    _ = ask("EXIT BLOCKED")
+    reply = write_bytes("kitchen", "FEED c 18 40 10\nFEED d 21 40 10\nFEED e 18 40 10\n", 1s)
+    expect reply.bytes() == "OK ahead=0\nERR bad_command\n"
+    expect reply.is_closed()
+
+    _ = write_bytes("second", "FEED f 18 40 10", 1s)
+    close("second")
+
+    expect ask("RACK c", "third") == "OK state=waiting ahead=0"
+    for rack in ["d", "e", "f"] { expect ask("RACK {rack}", "third") == "ERR unknown_rack" }
+  })
+}
+
+test "any white space parts a line's words, and capitals differ from small letters" with scenarios {
+  with_server(() => {
+    _ = ask("EXIT BLOCKED")
+    expect ask("  FEED\ta  18 40 10 x \r") == "OK ahead=0"
+    expect ask("RACK A") == "ERR unknown_rack"
+    expect ask("BATCH X") == "ERR unknown_batch"
+    expect ask("FEED A 18 40 10") == "OK ahead=1"
+
+    // A bare CR doesn't end the line.
+    expect ask("FEED b 18 40 10\ry") == "OK ahead=2"
+    expect ask("BATCH y").starts_with("OK waiting=1 ")
+  })
+}
+
+test "a line may have 256 bytes, and no more" with scenarios {
+  with_server(() => {
+    expect ask("RACK a".pad_end(256)) == "ERR unknown_rack"
+    expect ask("RACK a".pad_end(257)) == "ERR bad_command"
+  })
+}
+
+test "a connection that's silent for a minute is closed" with scenarios {
+  with_server(() => {
+    _ = ask("TANKS")
+    expect not write_bytes("kitchen", "", 59s).is_closed()
+    expect write_bytes("kitchen", "", 2s).is_closed()
+  })
+}
+
+// ## Racks
+
 test "idle tanks stay full and hot" with scenarios {
   with_server(() => {
     wait(5s)
@@ -84,6 +165,24 @@ test "a rack waits its turn, rides the belt and comes out with a record" with sc
     expect number(first, "left_at") - number(first, "entered_at") == 94
     expect number(second, "entered_at") - number(first, "entered_at") == 20
     expect ask("FEED a 1 1 1\nFEED a 6 20 30") == "ERR name_conflict\nERR name_taken"
+  })
+}
+
+test "a FEED that differs in any one value is a conflict, even when the pile is full"
+    with scenarios {
+  with_server(() => {
+    _ = ask("EXIT BLOCKED\nFEED a 18 40 10 x")
+    for values in ["17 40 10 x", "18 41 10 x", "18 40 11 x", "18 40 10 y", "18 40 10"] {
+      expect ask("FEED a {values}") == "ERR name_conflict"
+    }
+
+    expect ask("FEED a 018 40 10 x") == "ERR name_taken"
+    expect ask("BATCH y") == "ERR unknown_batch"
+
+    expect ask(List.filled_by(999, i => "FEED r{i} 18 40 10").join("\n")).count("OK ahead=") == 999
+    expect ask("FEED a 17 40 10 x") == "ERR name_conflict"
+    expect ask("FEED a 18 40 10 x") == "ERR name_taken"
+    expect ask("FEED b 18 40 10 x") == "ERR pile_full"
   })
 }
 
@@ -138,6 +237,8 @@ test "the last rack comes out when the estimate said it would" with scenarios {
   })
 }
 
+// ## Batches
+
 test "a batch's racks are counted as they wait, ride the belt and come out" with scenarios {
   with_server(() => {
     _ = ask("FEED x 18 40 10 x\nFEED other 18 40 10\nFEED q 1 100 10 x")
@@ -178,23 +279,67 @@ test "a refused rack starts no batch, and an unknown batch leaves the connection
   })
 }
 
-test "a FEED that differs in any one value is a conflict, even when the pile is full"
-    with scenarios {
+// ## Several clients at once
+
+test "clients that feed at once each get their own place in the pile" with scenarios {
   with_server(() => {
-    _ = ask("EXIT BLOCKED\nFEED a 18 40 10 x")
-    for values in ["17 40 10 x", "18 41 10 x", "18 40 11 x", "18 40 10 y", "18 40 10"] {
-      expect ask("FEED a {values}") == "ERR name_conflict"
-    }
-
-    expect ask("FEED a 018 40 10 x") == "ERR name_taken"
-    expect ask("BATCH y") == "ERR unknown_batch"
-
-    expect ask(List.filled_by(999, i => "FEED r{i} 18 40 10").join("\n")).count("OK ahead=") == 999
-    expect ask("FEED a 17 40 10 x") == "ERR name_conflict"
-    expect ask("FEED a 18 40 10 x") == "ERR name_taken"
-    expect ask("FEED b 18 40 10 x") == "ERR pile_full"
+    replies = simulate(only: [], () => tasks.map_index(3, i => ask("FEED r{i} 18 60 15", "c{i}")))
+    expect replies.sorted() == ["OK ahead=0", "OK ahead=1", "OK ahead=2"]
   })
 }
+
+test "a rack that several clients feed at once is only taken once" with scenarios {
+  with_server(() => {
+    replies = simulate(only: [], () => tasks.map_index(3, i => ask("FEED a 18 60 15", "c{i}")))
+    expect replies.sorted() == ["ERR name_taken", "ERR name_taken", "OK ahead=0"]
+  })
+}
+
+test "of two racks that are fed under one name at once, only the winner's retry is name_taken"
+    with scenarios {
+  with_server(() => {
+    lines = ["FEED a 18 60 15", "FEED a 20 300 5"]
+    replies = simulate(only: [], () => tasks.map_index(4, i => ask(lines[i % 2], "c{i}")))
+    winner = replies.find("OK ahead=0") else panic("no rack was taken")
+    for i, reply in replies {
+      if i == winner { continue }
+      expect reply == if i % 2 == winner % 2 { "ERR name_taken" } else { "ERR name_conflict" }
+    }
+  })
+}
+
+test "a batch that's rushed while others feed it ends up in front, in the order fed"
+    with scenarios {
+  with_server(() => {
+    _ = ask("EXIT BLOCKED\nFEED a 18 40 10\nFEED x0 18 40 10 x")
+    lines = ["RUSH x", "FEED x1 18 40 10 x", "RUSH x", "FEED x2 18 40 10 x"]
+    replies = simulate(only: [], () => tasks.map_index(4, i => ask(lines[i], "c{i}")))
+    expect (replies[0] == "OK moved=0") != (replies[2] == "OK moved=0")
+
+    // A rack that was fed before the rush was told that `a` was ahead of it, and then moved.
+    moved = number(replies[0], "moved") + number(replies[2], "moved")
+    places = ["x0", "x1", "x2", "a"].map(name => number(ask("RACK {name}"), "ahead"))
+    expect places is [0, 1, 2, 3] | [0, 2, 1, 3]
+    for (reply, place) in [(replies[1], places[1]), (replies[3], places[2])] {
+      expect number(reply, "ahead") == place + Int(place < moved)
+    }
+  })
+}
+
+test "batches that are sent next at once each end up in one piece" with scenarios {
+  with_server(() => {
+    _ = ask("EXIT BLOCKED\nFEED a 18 40 10")
+    _ = ask(["x1", "y1", "x2", "y2"].map(name => "FEED {name} 18 40 10 {name[..1]}").join("\n"))
+    lines = ["NEXT x", "NEXT y"]
+    replies = simulate(only: [], () => tasks.map_index(2, i => ask(lines[i], "c{i}")))
+    expect replies == ["OK moved=2", "OK moved=2"]
+
+    places = ["x1", "x2", "y1", "y2", "a"].map(name => number(ask("RACK {name}"), "ahead"))
+    expect places is [0, 1, 2, 3, 4] | [2, 3, 0, 1, 4]
+  })
+}
+
+// ## A twin machine
 
 // With only a few names, steps often reuse one.
 type Label = a | b | c | d | e | f
@@ -348,138 +493,5 @@ test "every reply is that of a twin machine that gets the same commands" (steps:
       twin.take_step(step)
       twin.compare()
     }
-  })
-}
-
-test "clients that feed at once each get their own place in the pile" with scenarios {
-  with_server(() => {
-    replies = simulate(only: [], () => tasks.map_index(3, i => ask("FEED r{i} 18 60 15", "c{i}")))
-    expect replies.sorted() == ["OK ahead=0", "OK ahead=1", "OK ahead=2"]
-  })
-}
-
-test "a rack that several clients feed at once is only taken once" with scenarios {
-  with_server(() => {
-    replies = simulate(only: [], () => tasks.map_index(3, i => ask("FEED a 18 60 15", "c{i}")))
-    expect replies.sorted() == ["ERR name_taken", "ERR name_taken", "OK ahead=0"]
-  })
-}
-
-test "of two racks that are fed under one name at once, only the winner's retry is name_taken"
-    with scenarios {
-  with_server(() => {
-    lines = ["FEED a 18 60 15", "FEED a 20 300 5"]
-    replies = simulate(only: [], () => tasks.map_index(4, i => ask(lines[i % 2], "c{i}")))
-    winner = replies.find("OK ahead=0") else panic("no rack was taken")
-    for i, reply in replies {
-      if i == winner { continue }
-      expect reply == if i % 2 == winner % 2 { "ERR name_taken" } else { "ERR name_conflict" }
-    }
-  })
-}
-
-test "a batch that's rushed while others feed it ends up in front, in the order fed"
-    with scenarios {
-  with_server(() => {
-    _ = ask("EXIT BLOCKED\nFEED a 18 40 10\nFEED x0 18 40 10 x")
-    lines = ["RUSH x", "FEED x1 18 40 10 x", "RUSH x", "FEED x2 18 40 10 x"]
-    replies = simulate(only: [], () => tasks.map_index(4, i => ask(lines[i], "c{i}")))
-    expect (replies[0] == "OK moved=0") != (replies[2] == "OK moved=0")
-
-    // A rack that was fed before the rush was told that `a` was ahead of it, and then moved.
-    moved = number(replies[0], "moved") + number(replies[2], "moved")
-    places = ["x0", "x1", "x2", "a"].map(name => number(ask("RACK {name}"), "ahead"))
-    expect places is [0, 1, 2, 3] | [0, 2, 1, 3]
-    for (reply, place) in [(replies[1], places[1]), (replies[3], places[2])] {
-      expect number(reply, "ahead") == place + Int(place < moved)
-    }
-  })
-}
-
-test "batches that are sent next at once each end up in one piece" with scenarios {
-  with_server(() => {
-    _ = ask("EXIT BLOCKED\nFEED a 18 40 10")
-    _ = ask(["x1", "y1", "x2", "y2"].map(name => "FEED {name} 18 40 10 {name[..1]}").join("\n"))
-    lines = ["NEXT x", "NEXT y"]
-    replies = simulate(only: [], () => tasks.map_index(2, i => ask(lines[i], "c{i}")))
-    expect replies == ["OK moved=2", "OK moved=2"]
-
-    places = ["x1", "x2", "y1", "y2", "a"].map(name => number(ask("RACK {name}"), "ahead"))
-    expect places is [0, 1, 2, 3, 4] | [2, 3, 0, 1, 4]
-  })
-}
-
-test "a line that isn't a command closes the connection" with scenarios {
-  with_server(() => {
-    line = each(
-      "",
-      "tanks",
-      "TANKS now",
-      "x".repeat(300),
-      "RUSH",
-      "BATCH x y",
-      "FEED b 18 40 10 x!",
-      "NEXT",
-      "NEXT x y",
-      "NEXT x!",
-    )
-    reply = write_bytes("kitchen", "{line}\nTANKS\n", 1s)
-    expect reply.bytes() == "ERR bad_command\n"
-    expect reply.is_closed()
-  })
-}
-
-test "any white space parts a line's words, and capitals differ from small letters" with scenarios {
-  with_server(() => {
-    _ = ask("EXIT BLOCKED")
-    expect ask("  FEED\ta  18 40 10 x \r") == "OK ahead=0"
-    expect ask("RACK A") == "ERR unknown_rack"
-    expect ask("BATCH X") == "ERR unknown_batch"
-    expect ask("FEED A 18 40 10") == "OK ahead=1"
-
-    // A bare CR doesn't end the line.
-    expect ask("FEED b 18 40 10\ry") == "OK ahead=2"
-    expect ask("BATCH y").starts_with("OK waiting=1 ")
-  })
-}
-
-test "nothing after a bad line is carried out, and nor is a line with no newline" with scenarios {
-  with_server(() => {
-    _ = ask("EXIT BLOCKED")
-    reply = write_bytes("kitchen", "FEED c 18 40 10\nFEED d 21 40 10\nFEED e 18 40 10\n", 1s)
-    expect reply.bytes() == "OK ahead=0\nERR bad_command\n"
-    expect reply.is_closed()
-
-    _ = write_bytes("second", "FEED f 18 40 10", 1s)
-    close("second")
-
-    expect ask("RACK c", "third") == "OK state=waiting ahead=0"
-    for rack in ["d", "e", "f"] { expect ask("RACK {rack}", "third") == "ERR unknown_rack" }
-  })
-}
-
-test "a line may have 256 bytes, and no more" with scenarios {
-  with_server(() => {
-    expect ask("RACK a".pad_end(256)) == "ERR unknown_rack"
-    expect ask("RACK a".pad_end(257)) == "ERR bad_command"
-  })
-}
-
-test "a connection that's silent for a minute is closed" with scenarios {
-  with_server(() => {
-    _ = ask("TANKS")
-    expect not write_bytes("kitchen", "", 59s).is_closed()
-    expect write_bytes("kitchen", "", 2s).is_closed()
-  })
-}
-
-test "a shutdown doesn't wait for an idle client" with scenarios {
-  with_server(() => {
-    expect ask("TANKS").starts_with("OK 4")
-    since = checkpoint()
-    send_sigterm()
-    expect since.exit_codes() == [0]
-    elapsed_ms = checkpoint().at - since.at
-    expect elapsed_ms < 1000
   })
 }
