@@ -451,6 +451,8 @@ fn Twin.take_step(edit self, step: Step) {
   }
 }
 
+// NEXT's reply never has `held` here. A rack is only held behind one that 50 others have overtaken,
+// and there are just six labels. The clerk in state.tests and requests/next.tests check `held`.
 fn Twin.rush(edit self, batch: Name, urgency: Urgency) -> Text {
   if @batch_replies(batch).starts_with("ERR") { return "ERR unknown_batch" }
   @rushed.add(batch)

@@ -131,7 +131,7 @@ type Step =
 type Steps = List<Step> where it.size <= 30
 
 // `number` counts the racks as they're fed.
-type Entry { load: Load, number: Int, passed_by: List<Int> = [] }
+type Entry { load: Load, number: Int }
 
 type Clerk {
   state: State,
@@ -157,16 +157,23 @@ fn Clerk.is_rushed(self, entry: Entry) -> Bool {
   entry.load.batch is some(batch) and @rushed.has(batch)
 }
 
+// Whether the rack has as many later racks before it as it may, counted afresh from the order.
+fn Clerk.has_waited_enough(self, entry: Entry) -> Bool {
+  ahead = @unfinished[..@place_of(entry.number)]
+  @finished.count(other => other.number > entry.number)
+      + ahead.count(other => other.number > entry.number)
+    >= 50
+}
+
 fn Clerk.move_up(edit self, from: Int) -> Int {
   stop =
-    @unfinished[..from].find_last_where(other => @is_rushed(other) or other.passed_by.size == 50)
+    @unfinished[..from].find_last_where(other => @is_rushed(other) or @has_waited_enough(other))
   @move_behind(stop, from)
 }
 
 fn Clerk.move_behind(edit self, stop: Int?, from: Int) -> Int {
   entry = @unfinished.remove(from)
   place = max(stop.map(i => i + 1) else 0, @on_belt())
-  for i in place..from { @unfinished[i].passed_by.push(entry.number) }
   if place < from { @moved_up.add(entry.number) }
   @unfinished.insert(place, entry)
   place
@@ -199,14 +206,6 @@ fn Clerk.rush(edit self, batch: Name) {
 
   expect moved
     == @unfinished.count(entry => @place_of(entry.number) < before.place_of(entry.number))
-}
-
-// Whether the rack has as many later racks before it as it may, counted afresh from the order.
-fn Clerk.has_waited_enough(self, entry: Entry) -> Bool {
-  ahead = @unfinished[..@place_of(entry.number)]
-  @finished.count(other => other.number > entry.number)
-      + ahead.count(other => other.number > entry.number)
-    >= 50
 }
 
 fn Clerk.put_next(edit self, batch: Name) {
