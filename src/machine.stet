@@ -149,83 +149,19 @@ pub fn Machine.is_spraying(self, speed: BeltSpeed) -> Bool { speed > 0 and not @
 
 // Runs the machine for one second, and returns the record of the rack that came out, if one did.
 pub fn Machine.tick(edit self) -> Record? {
+  claim @now == old @now + 1
+
   // While the exit is blocked, no rack moves, goes in or comes out.
   claim if old @is_exit_blocked { result is none and @conveyor == old @conveyor }
 
-  claim @now == old @now + 1
+  // The other rules are spelled out below, by subject.
+  claim @has_kept_track_of_racks(old self, result)
+  claim if (old self).pace() returns pace { @has_run_at(pace.speed, old self, result) }
+  claim @has_followed_run_out_rules(old self, result)
+  claim @has_followed_dump_rules(old self, result)
+  claim @has_kept_within_supplies(old self)
 
-  // No rack is lost, repeated or overtaken. Only the first can leave, and only with its record.
-  claim match result {
-    some(record) => old @conveyor.loads() == [record.rack.load] + @conveyor.loads()
-    none => @conveyor.loads() == old @conveyor.loads()
-  }
-
-  // Time does nothing to a rack that's still in the pile, so it's only ever passed by moving up.
-  claim every i in @conveyor.slots.size..@conveyor.racks.size {
-    @conveyor.racks[i] == old @conveyor.racks[i + Int(result is not none)]
-  }
-
-  // Each rack that's on the belt moves as far as `pace` said, and only leaves at the tunnel's end.
-  claim if (old self).pace() returns pace {
-    conveyor.has_advanced(old @conveyor.slots, @conveyor.slots, pace.speed, result is not none)
-  }
-
-  // The next rack goes in whenever the sprays are on and there's room, unless a dump is due. So an
-  // empty belt does what `pace` said too.
-  claim if (old self).pace() returns pace {
-    has_let_in = @conveyor.slots.size + Int(result is not none) > old @conveyor.slots.size
-    if (old @conveyor.slots).is_empty() {
-      has_let_in == (pace.speed > 0)
-    } else {
-      is_spraying = pace.speed > 0 and not old @is_running_out
-      has_let_in == (is_spraying and (old @conveyor).can_admit() and not @dump_plan.is_due)
-    }
-  }
-
-  // Each rack on the belt gets one second from its own zone if the sprays are on, and otherwise
-  // no rack's record changes.
-  claim if (old self).pace() returns pace {
-    racks = with_finished(result, @conveyor.racks)
-    if pace.speed > 0 and not old @is_running_out {
-      conveyor.is_sprayed_once(old @conveyor, racks, old @tanks)
-    } else {
-      racks.map(rack => rack.treatment) == (old @conveyor.racks).map(rack => rack.treatment)
-    }
-  }
-
-  // Only a run-out ever cuts a rack's treatment short, and it lets no rack in.
-  claim if result is some(record) { record.rack.treatment.is_full() or old @is_running_out }
-  claim @is_running_out == (old @is_running_out and not @conveyor.slots.is_empty())
-  claim if old @is_running_out {
-    @conveyor.slots.size + Int(result is not none) == old @conveyor.slots.size
-  }
-
-  // A record says when its rack went in and came out.
-  claim if result is some(record) {
-    old @conveyor.slots.first()?.entered_at == record.entered_at and record.left_at == @now
-  }
-
-  // No water is used while it's off, and the detergent pump has its limit.
-  claim @has_supply or @meters.came_in.ml == old @meters.came_in.ml
-  claim 0 <= @meters.came_in.detergent - old @meters.came_in.detergent <= 3000
-
-  // Each tank is dumped just when NOTES.md says.
-  spec is_time = (old @dump_plan).is_time_to_dump(old @tanks, old @conveyor, old @has_supply)
-  claim every zone: Zone {
-    dumping.is_dumped_rightly(old @tanks.at(zone), @tanks.at(zone), is_time)
-  }
-
-  claim @dump_plan.idle_seconds
-    == if (old @conveyor.racks).is_empty() { old @dump_plan.idle_seconds + 1 } else { 0 }
-
-  // Once a tank is over its limit, no rack goes in until the tunnel has emptied.
-  spec is_over_limit = dumping.is_any_over_limit(old @tanks)
-  spec is_due = (old @dump_plan).keeps_racks_out(old @tanks, old @conveyor)
-  claim @dump_plan.is_due == (is_due and not is_time)
-  claim if is_over_limit or @dump_plan.is_due {
-    @conveyor.slots.size + Int(result is not none) == old @conveyor.slots.size
-  }
-
+  spec is_over_limit = dumping.is_any_over_limit(@tanks)
   if @dump_plan.tick(@tanks, @conveyor, @has_supply) { @tanks.dump_where(dumping.is_stale) }
   prove if is_over_limit { @dump_plan.is_due or @tanks.is_draining() }
 
@@ -245,6 +181,92 @@ pub fn Machine.tick(edit self) -> Record? {
   @meters.went_out.add(record.rack.contents())
   if @conveyor.slots.is_empty() { @is_running_out = false }
   record
+}
+
+// ## The rules for one second
+// `before` is the machine as the second began, and `finished` is the record of the rack that came
+// out in it, if one did.
+
+spec fn Machine.has_kept_track_of_racks(self, before: Machine, finished: Record?) -> Bool {
+  // No rack is lost, repeated or overtaken. Only the first can leave, and only with its record,
+  // which says when it went in and came out.
+  is_each_accounted_for = match finished {
+    some(record) => before.conveyor.loads() == [record.rack.load] + @conveyor.loads()
+      and before.conveyor.slots.first()?.entered_at == record.entered_at
+      and record.left_at == @now
+    none => @conveyor.loads() == before.conveyor.loads()
+  }
+
+  // Time does nothing to a rack that's still in the pile, so it's only ever passed by moving up.
+  is_each_accounted_for and every i in @conveyor.slots.size..@conveyor.racks.size {
+    before.conveyor.racks.get(i + Int(finished is not none)) == @conveyor.racks[i]
+  }
+}
+
+// Whether the belt and the sprays did what `pace` said they would.
+spec fn Machine.has_run_at(self, speed: Int, before: Machine, finished: Record?) -> Bool {
+  is_spraying = speed > 0 and not before.is_running_out
+
+  // Each rack that's on the belt moves at that speed, and only leaves at the tunnel's end.
+  has_moved =
+    conveyor.has_advanced(before.conveyor.slots, @conveyor.slots, speed, finished is not none)
+
+  // The next rack goes in whenever the sprays are on and there's room, unless a dump is due. So an
+  // empty belt does what `pace` said too.
+  should_let_in = if before.conveyor.slots.is_empty() {
+    speed > 0
+  } else {
+    is_spraying and before.conveyor.can_admit() and not @dump_plan.is_due
+  }
+
+  // Each rack on the belt gets one second from its own zone if the sprays are on, and otherwise
+  // no rack's record changes.
+  racks = with_finished(finished, @conveyor.racks)
+  has_treated = if is_spraying {
+    conveyor.is_sprayed_once(before.conveyor, racks, before.tanks)
+  } else {
+    racks.map(rack => rack.treatment) == before.conveyor.racks.map(rack => rack.treatment)
+  }
+
+  has_moved and (@racks_let_in(before, finished) > 0) == should_let_in and has_treated
+}
+
+spec fn Machine.has_followed_run_out_rules(self, before: Machine, finished: Record?) -> Bool {
+  if before.is_running_out {
+    // A run-out lets no rack in, and lasts until the tunnel is empty.
+    @racks_let_in(before, finished) == 0 and @is_running_out == not @conveyor.slots.is_empty()
+  } else {
+    // None begins by itself, and nothing else ever cuts a rack's treatment short.
+    not @is_running_out and if finished is some(record) { record.rack.treatment.is_full() }
+  }
+}
+
+spec fn Machine.has_followed_dump_rules(self, before: Machine, finished: Record?) -> Bool {
+  plan = before.dump_plan
+  is_time = plan.is_time_to_dump(before.tanks, before.conveyor, before.has_supply)
+  is_due = plan.keeps_racks_out(before.tanks, before.conveyor) and not is_time
+  idle_seconds = if before.conveyor.racks.is_empty() { plan.idle_seconds + 1 } else { 0 }
+
+  // Each tank is dumped just when NOTES.md says.
+  (every zone: Zone {
+    dumping.is_dumped_rightly(before.tanks.at(zone), @tanks.at(zone), is_time)
+  })
+    and @dump_plan.is_due == is_due
+    and @dump_plan.idle_seconds == idle_seconds
+    // Once a tank is over its limit, no rack goes in until the tunnel has emptied.
+    and if dumping.is_any_over_limit(before.tanks) or is_due {
+      @racks_let_in(before, finished) == 0
+    }
+}
+
+// No water is used while it's off, and the detergent pump has its limit.
+spec fn Machine.has_kept_within_supplies(self, before: Machine) -> Bool {
+  (@has_supply or @meters.came_in.ml == before.meters.came_in.ml)
+    and 0 <= @meters.came_in.detergent - before.meters.came_in.detergent <= 3000
+}
+
+spec fn Machine.racks_let_in(self, before: Machine, finished: Record?) -> Int {
+  @conveyor.slots.size + Int(finished is not none) - before.conveyor.slots.size
 }
 
 // The racks that are in the machine, and before them the one that just came out, if one did.
