@@ -27,9 +27,6 @@ pub fn DumpPlan.is_due_now(self, tanks: Tanks, conveyor: Conveyor) -> Bool {
 
 // Call this each second. It returns true when it's time to dump every tank that `is_stale`.
 pub fn DumpPlan.tick(edit self, tanks: Tanks, conveyor: Conveyor, has_supply: Bool) -> Bool {
-  // A dump never begins while a rack is in the tunnel, or when the tank couldn't be refilled.
-  claim if result { conveyor.slots.is_empty() and has_supply }
-
   claim result == (old self).is_time_to_dump(tanks, conveyor, has_supply)
   claim @is_due == ((old self).keeps_racks_out(tanks, conveyor) and not result)
   claim @idle_seconds == if conveyor.racks.is_empty() { old @idle_seconds + 1 } else { 0 }
@@ -76,6 +73,7 @@ pub spec fn DumpPlan.keeps_racks_out(self, tanks: Tanks, conveyor: Conveyor) -> 
   is_any_over_limit(tanks) or (@is_due and (conveyor.slots.size > 0 or is_any_dirty(tanks)))
 }
 
+// A dump never begins while a rack is in the tunnel, or when the tank couldn't be refilled.
 pub spec fn DumpPlan.is_time_to_dump(
   self,
   tanks: Tanks,

@@ -140,6 +140,7 @@ pub fn State.machine_for(self, batch: Name?) -> Machine? {
 
 // Returns the number of racks that will come out before this one.
 pub fn State.feed(edit self, load: Load) -> Size fails Refusal {
+  // `name_taken` tells the kitchen that its plates are in hand, so it's only for this very rack.
   claim if (old self).holds(load) {
     fails Refusal.name_taken
   } else if (old self).knows(load.name) {
@@ -162,9 +163,6 @@ pub fn State.feed(edit self, load: Load) -> Size fails Refusal {
       and result == old @machine.conveyor.racks.size
       and @machine.conveyor.loads() == old @machine.conveyor.loads() + [load]
   }
-
-  // `name_taken` tells the kitchen that its plates are in hand, so it's only for this very rack.
-  claim (fails Refusal.name_taken) == (old self).holds(load)
 
   claim if fails { identical(self, old self) }
   claim identical(@archive, old @archive)
