@@ -98,10 +98,10 @@ pub fn Archive.add(edit self, take record: Record) -> Name? {
   claim @kept == (old @kept)[Int(old @racks_out >= @limit)..] + [record]
   claim result == if old @racks_out >= @limit { old @kept[0].rack.load.batch } else { none }
 
-  var forgotten_batch: Name? = none
+  var batch_of_forgotten: Name? = none
   if @racks_out >= @limit {
     oldest = @racks_out - @limit
-    forgotten_batch = @records.at(@names.at(oldest)).rack.load.batch
+    batch_of_forgotten = @records.at(@names.at(oldest)).rack.load.batch
     remove_from_tally(edit @tallies, edit @kept, @records.at(@names.at(oldest)))
     @records.remove(@names.at(oldest))
     @names.remove(oldest)
@@ -112,7 +112,7 @@ pub fn Archive.add(edit self, take record: Record) -> Name? {
   @records.put(name, record)
   @names.put(@racks_out, name)
   @racks_out += 1
-  forgotten_batch
+  batch_of_forgotten
 }
 
 fn add_to_tally(edit tallies: Table<Name, Tally>, edit kept: Kept, record: Record) {

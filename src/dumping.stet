@@ -17,15 +17,15 @@ pub type DumpPlan {
 pub fn DumpPlan.new() -> DumpPlan { DumpPlan {} }
 
 // Whether a dump is due, going by the tanks as they are now. It stays due while the tunnel empties,
-// and after that for as long as there's stale water.
+// and after that for as long as there's dirty water.
 pub fn DumpPlan.is_due_now(self, tanks: Tanks, conveyor: Conveyor) -> Bool {
   claim result == @keeps_racks_out(tanks, conveyor)
 
-  if tanks.all().any(tank => is_spent(tank)) { return true }
-  @is_due and (not conveyor.slots.is_empty() or tanks.all().any(tank => is_stale(tank)))
+  if tanks.all().any(tank => is_over_limit(tank)) { return true }
+  @is_due and (not conveyor.slots.is_empty() or tanks.all().any(tank => is_dirty(tank)))
 }
 
-// Call this each second. It returns true when it's time to dump every tank that `is_stale`.
+// Call this each second. It returns true when it's time to dump every tank that `is_dirty`.
 pub fn DumpPlan.tick(edit self, tanks: Tanks, conveyor: Conveyor, has_supply: Bool) -> Bool {
   claim result == (old self).is_time_to_dump(tanks, conveyor, has_supply)
   claim @is_due == ((old self).keeps_racks_out(tanks, conveyor) and not result)
@@ -39,14 +39,14 @@ pub fn DumpPlan.tick(edit self, tanks: Tanks, conveyor: Conveyor, has_supply: Bo
   was_due or @idle_seconds >= lull_seconds
 }
 
-// Stale water is dirty enough to slow the belt, and spent water is over its limit.
-pub fn is_stale(tank: Tank) -> Bool {
+// A tank is dirty when it's over half of its soil limit, which is enough to slow the belt.
+pub fn is_dirty(tank: Tank) -> Bool {
   claim result == controller.is_dirty(tank)
 
   is_dirtier_than(tank, 50)
 }
 
-fn is_spent(tank: Tank) -> Bool { is_dirtier_than(tank, 100) }
+fn is_over_limit(tank: Tank) -> Bool { is_dirtier_than(tank, 100) }
 
 fn is_dirtier_than(tank: Tank, percent_of_limit: Int) -> Bool {
   limit = controller.soil_limit_ppm(tank.zone) else return false

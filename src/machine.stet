@@ -161,9 +161,9 @@ pub fn Machine.tick(edit self) -> Record? {
   claim @has_followed_dump_rules(old self, result)
   claim @has_kept_within_supplies(old self)
 
-  spec is_over_limit = dumping.is_any_over_limit(@tanks)
-  if @dump_plan.tick(@tanks, @conveyor, @has_supply) { @tanks.dump_where(dumping.is_stale) }
-  prove if is_over_limit { @dump_plan.is_due or @tanks.is_draining() }
+  spec was_over_limit = dumping.is_any_over_limit(@tanks)
+  if @dump_plan.tick(@tanks, @conveyor, @has_supply) { @tanks.dump_where(dumping.is_dirty) }
+  prove if was_over_limit { @dump_plan.is_due or @tanks.is_draining() }
 
   speed = @pace().speed
   prove if @tanks.is_draining() { not @is_spraying(speed) }

@@ -157,12 +157,12 @@ fn Machine.dumps(self) -> List<Int> { @tanks.all().map(tank => tank.dumps) }
 
 fn only(zone: Zone) -> List<Int> { Zone.all.map(other => Int(other == zone)) }
 
-test "stale water is kept through a rush, and dumped after a quiet minute" {
+test "dirty water is kept through a rush, and dumped after a quiet minute" {
   var machine = Machine()
   machine.feed_racks(20, soil_grams: 40)
   _ = machine.run_until_clear()
   _ = run_for(edit machine, 59)
-  expect machine.tanks.wash.dumps == 0 and dumping.is_stale(machine.tanks.wash)
+  expect machine.tanks.wash.dumps == 0 and dumping.is_dirty(machine.tanks.wash)
 
   _ = run_for(edit machine, 1)
   expect machine.tanks.wash.is_draining
@@ -173,7 +173,7 @@ test "stale water is kept through a rush, and dumped after a quiet minute" {
   expect controller.pace(machine.tanks) == Pace { speed: 25 }
 }
 
-test "spent water is dumped in a rush, once the tunnel has emptied" {
+test "water that's over its limit is dumped in a rush, once the tunnel has emptied" {
   var machine = Machine()
   machine.feed_racks(12, soil_grams: 400)
   while not machine.dump_plan.is_due { _ = run_for(edit machine, 1) }

@@ -5,7 +5,7 @@ import ./conveyor
 import ./estimate { Estimate }
 import ./machine { Machine }
 import ./record { Record, Verdict }
-import ./state { Progress, Promotion, Whereabouts }
+import ./state { Progress, NextCounts, Whereabouts }
 import ./tally { Rewash }
 import ./tank { Tank }
 import ./tanks { Tanks }
@@ -97,16 +97,16 @@ pub fn batch_counts(progress: Progress) -> Text {
     + " rushed={if progress.is_rushed { "yes" } else { "no" }}"
 }
 
-pub fn promotion_counts(promotion: Promotion) -> Text {
+pub fn next_counts(counts: NextCounts) -> Text {
   claim result
-    == if promotion.held > 0 {
-      "OK moved={promotion.moved} held={promotion.held}"
+    == if counts.held > 0 {
+      "OK moved={counts.moved} held={counts.held}"
     } else {
-      "OK moved={promotion.moved}"
+      "OK moved={counts.moved}"
     }
 
-  var text = "OK moved={promotion.moved}"
-  if promotion.held != 0 { text.add(" held={promotion.held}") }
+  var text = "OK moved={counts.moved}"
+  if counts.held != 0 { text.add(" held={counts.held}") }
   text
 }
 

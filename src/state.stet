@@ -223,12 +223,13 @@ pub fn State.rush(edit self, batch: Name) -> Size? {
   @machine.move_batch_up(batch, :rush, @rushed)
 }
 
-// How many of a batch's racks gained a place, and how many still wait behind others.
-pub data Promotion { moved: Size, held: Size }
+// What NEXT reports: how many of the batch's racks gained a place, and how many still wait behind
+// others.
+pub data NextCounts { moved: Size, held: Size }
 
 // Rushes a batch past the other rushed batches too, though never so far that a rack is starved.
 // Returns none if the batch is unknown.
-pub fn State.put_next(edit self, batch: Name) -> Promotion? {
+pub fn State.put_next(edit self, batch: Name) -> NextCounts? {
   claim @has_rushed(batch, result?.moved, old self)
 
   // The batch goes to the front as far as the limit allows, so sending it again changes nothing.
@@ -238,8 +239,8 @@ pub fn State.put_next(edit self, batch: Name) -> Promotion? {
   }
 
   // `held` counts the batch's racks that didn't reach the front.
-  claim if result is some(promotion) {
-    promotion.held == range_list(@machine.conveyor.slots.size, @machine.conveyor.racks.size)
+  claim if result is some(counts) {
+    counts.held == range_list(@machine.conveyor.slots.size, @machine.conveyor.racks.size)
       .count(i => @machine.conveyor.is_held(batch, i))
   }
 
@@ -250,7 +251,7 @@ pub fn State.put_next(edit self, batch: Name) -> Promotion? {
   if not @rushed.has(batch) { @rushed.add(batch) }
   moved = @machine.move_batch_up(batch, :next, @rushed)
   proof conveyor.stops_only_for_earlier_racks(@machine.conveyor)
-  Promotion { moved, held: @machine.conveyor.count_held(batch) }
+  NextCounts { moved, held: @machine.conveyor.count_held(batch) }
 }
 
 pub fn State.handle(edit self, event: Event) {
@@ -283,6 +284,10 @@ fn State.tick(edit self) {
   }
 
   record = @machine.tick() else return
-  batch = @archive.add(record) else return
-  if not is_known(batch, @machine.conveyor, @archive) { @rushed.remove(batch) }
+
+  // Saving this record may push out the oldest, which may have been the last of its batch.
+  batch_of_forgotten = @archive.add(record)
+  if batch_of_forgotten is some(batch) and not is_known(batch, @machine.conveyor, @archive) {
+    @rushed.remove(batch)
+  }
 }

@@ -210,12 +210,12 @@ fn Clerk.rush(edit self, batch: Name) {
 
 fn Clerk.put_next(edit self, batch: Name) {
   machine = copy @state.machine
-  promotion = @state.put_next(batch)
-  expect (promotion is not none) == @knows(batch)
+  counts = @state.put_next(batch)
+  expect (counts is not none) == @knows(batch)
   expect @state.machine.conveyor.slots == machine.conveyor.slots
   expect @state.machine.conveyor.racks[..@on_belt()] == machine.conveyor.racks[..@on_belt()]
   expect @state.machine.tanks == machine.tanks
-  if promotion is none { return }
+  if counts is none { return }
 
   @rushed.add(batch)
   var gained = 0
@@ -235,7 +235,7 @@ fn Clerk.put_next(edit self, batch: Name) {
     held += Int(entry.load.batch == batch and pile[..i].any(other => other.load.batch != batch))
   }
 
-  expect promotion == Promotion { moved: gained, held }
+  expect counts == NextCounts { moved: gained, held }
 }
 
 fn Clerk.place_of(self, number: Int) -> Int {

@@ -59,9 +59,9 @@ fn run_command(command: Command) -> Text {
       "OK moved={moved}"
     }
     :next(batch) => {
-      promotion =
+      counts =
         shared_state.change(Shared, (state, _) => state.put_next(batch)) else return unknown_batch
-      replies.promotion_counts(promotion)
+      replies.next_counts(counts)
     }
     :tanks => shared_state.read(Shared, state => replies.tank_list(state.machine.tanks))
     :status => shared_state.read(Shared, state => replies.status(state.machine))

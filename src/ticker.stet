@@ -8,8 +8,8 @@ pub type Speed = Int where 1 <= it <= 1000
 
 const interval = 20ms
 
-// After a long pause, the machine catches up in batches, so that clients are answered meanwhile.
-const max_batch_seconds = 10_000
+// After a long pause, the machine catches up in steps, so that clients are answered meanwhile.
+const max_seconds_at_once = 10_000
 
 // Runs until it's canceled.
 pub fn run(speed: Speed) {
@@ -17,10 +17,10 @@ pub fn run(speed: Speed) {
   var done = 0
   while tasks.sleep(interval) is :woke {
     due = (Clock.monotonic() - start).ms() * speed / 1000
-    batch = min(due - done, max_batch_seconds)
-    if batch > 0 {
-      shared_state.change(Shared, (state, _) => state.run(batch))
-      done += batch
+    seconds = min(due - done, max_seconds_at_once)
+    if seconds > 0 {
+      shared_state.change(Shared, (state, _) => state.run(seconds))
+      done += seconds
     }
   }
 }
