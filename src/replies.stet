@@ -5,11 +5,44 @@ import ./conveyor
 import ./estimate { Estimate }
 import ./machine { Machine }
 import ./record { Record, Verdict }
-import ./state { Progress, NextCounts, Whereabouts }
+import ./state { Progress, NextCounts, Refusal, Whereabouts }
 import ./tally { Rewash }
 import ./tank { Tank }
 import ./tanks { Tanks }
 import ./water { Amount, degree }
+
+// The errors, apart from those that refuse a FEED.
+pub type Error = unknown_rack | unknown_batch | busy | bad_command
+
+pub fn error(reason: Error) -> Text {
+  claim result == match reason {
+    :unknown_rack => "ERR unknown_rack"
+    :unknown_batch => "ERR unknown_batch"
+    :busy => "ERR busy"
+    :bad_command => "ERR bad_command"
+  }
+
+  "ERR {reason.name}"
+}
+
+pub fn feed_refused(refusal: Refusal) -> Text {
+  claim result == match refusal {
+    :name_taken => "ERR name_taken"
+    :name_conflict => "ERR name_conflict"
+    :pile_full => "ERR pile_full"
+  }
+
+  "ERR {refusal.name}"
+}
+
+pub fn feed_taken(racks_ahead: Size) -> Text {
+  claim gives_number(result, "OK ahead=", racks_ahead)
+
+  "OK ahead={racks_ahead}"
+}
+
+// The reply to EXIT, WATER and RUNOUT.
+pub const event_handled = "OK"
 
 pub fn status(machine: Machine) -> Text {
   claim if machine.pace() returns pace { result == status_text(machine, pace) }
@@ -97,6 +130,12 @@ pub fn batch_counts(progress: Progress) -> Text {
     + " rushed={if progress.is_rushed { "yes" } else { "no" }}"
 }
 
+pub fn rush_count(moved: Size) -> Text {
+  claim gives_number(result, "OK moved=", moved)
+
+  "OK moved={moved}"
+}
+
 pub fn next_counts(counts: NextCounts) -> Text {
   claim result
     == if counts.held > 0 {
@@ -159,6 +198,11 @@ fn celsius(reading: Amount?) -> Text {
 }
 
 // ## What each reply has to say
+
+// Whether a caller who reads the number after `start` gets this one, and finds nothing more.
+spec fn gives_number(reply: [u8], start: [u8], number: Int) -> Bool {
+  start.is_prefix_of(reply) and parsed_int(reply[start.size..]) == number
+}
 
 spec fn status_text(machine: Machine, pace: Pace) -> [u8] {
   on_belt = machine.conveyor.slots.size

@@ -1,4 +1,5 @@
 // Handles one connection: it reads each line, carries out its command, and sends the reply.
+// The wording of every reply is in replies.stet.
 import cores
 import net
 import shared_state
@@ -10,7 +11,6 @@ import ./replies
 import ./state { Shared }
 
 const max_line_size = 256
-const unknown_batch = "ERR unknown_batch"
 
 pub const options: listener.Options = listener.Options {
   files_per_connection: 0,
@@ -25,7 +25,7 @@ pub fn handle_connection(edit connection: listener.Connection) {
     line = connection.read_line(max_line_size)
 
     // A bad line closes the connection, since the client may be speaking some other protocol.
-    command = protocol.parse(line) else return connection.send("ERR bad_command\n")
+    command = protocol.parse(line) else return connection.send("{replies.error(:bad_command)}\n")
 
     // `send` holds replies back while more lines are waiting, and an estimate can take a while.
     if command is :estimate(_) { connection.flush() }
@@ -37,52 +37,57 @@ fn run_command(command: Command) -> Text {
   match command {
     :feed(load) => {
       racks_ahead = shared_state.change(Shared, (state, _) => state.feed(load)) catch refusal {
-        return "ERR {refusal.name}"
+        return replies.feed_refused(refusal)
       }
 
-      "OK ahead={racks_ahead}"
+      replies.feed_taken(racks_ahead)
     }
     :rack(name) => {
-      place = shared_state.read(Shared, state => state.locate(name)) else return "ERR unknown_rack"
+      place = shared_state.read(Shared, state => state.locate(name))
+        else return replies.error(:unknown_rack)
       replies.whereabouts(place)
     }
     :batch(batch) => {
-      progress = shared_state.read(Shared, state => state.progress(batch)) else return unknown_batch
+      progress = shared_state.read(Shared, state => state.progress(batch))
+        else return replies.error(:unknown_batch)
       replies.batch_counts(progress)
     }
     :rewashes(batch) => {
-      progress = shared_state.read(Shared, state => state.progress(batch)) else return unknown_batch
+      progress = shared_state.read(Shared, state => state.progress(batch))
+        else return replies.error(:unknown_batch)
       replies.rewash_list(progress.finished.latest_rewashes)
     }
     :rush(batch) => {
-      moved = shared_state.change(Shared, (state, _) => state.rush(batch)) else return unknown_batch
-      "OK moved={moved}"
+      moved = shared_state.change(Shared, (state, _) => state.rush(batch))
+        else return replies.error(:unknown_batch)
+      replies.rush_count(moved)
     }
     :next(batch) => {
-      counts =
-        shared_state.change(Shared, (state, _) => state.put_next(batch)) else return unknown_batch
+      counts = shared_state.change(Shared, (state, _) => state.put_next(batch))
+        else return replies.error(:unknown_batch)
       replies.next_counts(counts)
     }
     :tanks => shared_state.read(Shared, state => replies.tank_list(state.machine.tanks))
     :status => shared_state.read(Shared, state => replies.status(state.machine))
     :estimate(batch) => {
-      machine =
-        shared_state.read(Shared, state => state.machine_for(batch)) else return unknown_batch
+      machine = shared_state.read(Shared, state => state.machine_for(batch))
+        else return replies.error(:unknown_batch)
 
       // A long pile takes a while to simulate, so that's done on another thread.
-      replies.forecast(cores.compute(() => estimate.of(machine, batch)) else return "ERR busy")
+      forecast = cores.compute(() => estimate.of(machine, batch)) else return replies.error(:busy)
+      replies.forecast(forecast)
     }
     :event(event) => {
       shared_state.change(Shared, (state, _) => state.handle(event))
-      "OK"
+      replies.event_handled
     }
   }
 }
 
 pub fn send_goodbye(socket: net.Conn, reason: listener.EndReason) {
   match reason {
-    :full => _ = Net.write(socket, "ERR busy\n")
-    :too_long => _ = Net.write(socket, "ERR bad_command\n")
+    :full => _ = Net.write(socket, "{replies.error(:busy)}\n")
+    :too_long => _ = Net.write(socket, "{replies.error(:bad_command)}\n")
     :draining | :idle | :stopped(_) | :closed | :aborted => {}
   }
 }
